@@ -1,0 +1,21 @@
+# Notes
+
+## Open questions
+- **When does a table scroll, and when does it hide columns?** SPEC.md asks for both. Columns leave
+  as soon as they don't fit, unless they're `always_shown` or the grid has a `scroll_allowance`.
+- **What gives way when pinned columns are too wide?** They can't all be narrowed or hidden, so they
+  scroll with the rest until there's room again. A viewport that's narrower than the scrolling
+  part's minimum has nothing pinned.
+- **Does a width set by hand keep its column in the table?** No. The column can still move to the
+  detail row, and it comes back at that width.
+- **May a width set by hand break the column's limits?** No. It stops at the nearest one.
+
+## Rules that must always hold
+1. Every column is in either the table or the detail row, never both.
+2. A width that I set by hand survives any window resize.
+3. Pinned columns always leave the scrolling part its minimum width.
+4. Narrowing the table never brings a hidden column back.
+5. A column is never hidden while a less important one is shown, and the one that I'm dragging
+   never disappears.
+6. Columns stay within their limits, and lie side by side with no gap or overlap.
+7. A few huge cells don't stretch a column, and typical cells fit in it.
