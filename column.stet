@@ -1,0 +1,25 @@
+// What a caller declares about a column, and what the grid has learned about it since.
+
+// No screen comes near this. It lets the widths of two billion columns add up without overflow.
+pub const widest = 0xffff_ffff
+
+// A whole number of pixels, or of any other unit that's used throughout.
+pub type Width = Int where 0 <= it <= widest
+
+pub data Column {
+  id: Text,
+  min_width: Width = 40,
+  max_width: Width = widest,
+  // The room that the column's own title needs. Unlike a cell, it's never treated as an outlier.
+  header_width: Width = 0,
+}
+
+pub fn Column.has_valid_limits(self) -> Bool { 1 <= @min_width <= @max_width }
+
+// Returns the allowed width that's closest to the given one.
+pub fn Column.limited(self, width: Int) -> Width { width.clamp(@min_width, @max_width) }
+
+pub data ColumnState { declared: Column } where declared.has_valid_limits()
+
+// Returns the width that the column has when there's room for it.
+pub fn ColumnState.wanted_width(self) -> Width { @declared.limited(@declared.header_width) }
