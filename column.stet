@@ -19,7 +19,12 @@ pub fn Column.has_valid_limits(self) -> Bool { 1 <= @min_width <= @max_width }
 // Returns the allowed width that's closest to the given one.
 pub fn Column.limited(self, width: Int) -> Width { width.clamp(@min_width, @max_width) }
 
-pub data ColumnState { declared: Column } where declared.has_valid_limits()
+pub data ColumnState {
+  declared: Column,
+  content_width: Width = 0,  // What its typical cells need.
+} where declared.has_valid_limits()
 
 // Returns the width that the column has when there's room for it.
-pub fn ColumnState.wanted_width(self) -> Width { @declared.limited(@declared.header_width) }
+pub fn ColumnState.wanted_width(self) -> Width {
+  @declared.limited(max(@content_width, @declared.header_width))
+}

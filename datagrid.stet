@@ -4,6 +4,7 @@
 pub module
 
 import ./column { ColumnState }
+import ./content
 import ./layout
 
 pub type Width = column.Width
@@ -23,6 +24,12 @@ InvalidColumn is Shown {
   }
 }
 
+pub data UnknownColumn { id: Text }
+
+UnknownColumn is Shown {
+  fn text(self) -> Text { "no column has the id \"{@id}\"" }
+}
+
 pub type Grid { columns: List<ColumnState>, index_by_id: Map<Text, Size> }
 
 pub fn Grid.new(columns: [Column]) -> Grid fails InvalidColumn {
@@ -37,6 +44,17 @@ pub fn Grid.new(columns: [Column]) -> Grid fails InvalidColumn {
   Grid { columns: states, index_by_id }
 }
 
+// Fits a column to the widths of some of its cells, padding included, in place of any earlier
+// samples. Outliers are ignored, and so are empty cells, which have a width of 0.
+pub fn Grid.set_samples(edit self, id: Str, cells: [Width]) fails UnknownColumn {
+  index = @index_of(id)
+  @columns[index].content_width = content.typical_width(cells)
+}
+
 // Lays the columns out in a viewport of the given width. Nothing is remembered between calls, so a
 // window that returns to a width returns to the same layout.
 pub fn Grid.layout(self, viewport: Width) -> Layout { layout.arrange(@columns, viewport) }
+
+fn Grid.index_of(self, id: Str) -> Size fails UnknownColumn {
+  @index_by_id.get(id) else fail UnknownColumn { id }
+}

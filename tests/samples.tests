@@ -1,0 +1,18 @@
+import datagrid { Column, Grid, UnknownColumn }
+import ./helpers { widths }
+
+test "a column fits its latest samples, within its header and limits" {
+  var grid = Grid([Column { id: "a", header_width: 60, max_width: 200 }, Column { id: "b" }])
+  grid.set_samples("a", [90, 110, 2000, 100])
+  expect widths(grid.layout(1000)) == "a:110 b:40"
+  grid.set_samples("a", [500, 510])
+  expect widths(grid.layout(1000)) == "a:200 b:40"
+  grid.set_samples("a", [45, 50])
+  expect widths(grid.layout(1000)) == "a:60 b:40"
+}
+
+test "samples for an unknown column are refused" {
+  var grid = Grid([Column { id: "a" }])
+  expect grid.set_samples("A", [90]) fails UnknownColumn { id: "A" }
+  expect "{UnknownColumn { id: "A" }}" == `no column has the id "A"`
+}
