@@ -22,9 +22,10 @@ pub fn Column.limited(self, width: Int) -> Width { width.clamp(@min_width, @max_
 pub data ColumnState {
   declared: Column,
   content_width: Width = 0,  // What its typical cells need.
+  manual_width: Width? = none,
 } where declared.has_valid_limits()
 
 // Returns the width that the column has when there's room for it.
 pub fn ColumnState.wanted_width(self) -> Width {
-  @declared.limited(max(@content_width, @declared.header_width))
+  @manual_width else @declared.limited(max(@content_width, @declared.header_width))
 }

@@ -51,6 +51,25 @@ pub fn Grid.set_samples(edit self, id: Str, cells: [Width]) fails UnknownColumn 
   @columns[index].content_width = content.typical_width(cells)
 }
 
+// Sets a column's width by hand. A drag can go past the column's limits, or even its left edge, so
+// the width stops at the nearest limit. The column keeps it until the next resize or reset_width.
+pub fn Grid.resize(edit self, id: Str, width: Int) fails UnknownColumn {
+  index = @index_of(id)
+  edit state = @columns[index]
+  state.manual_width = state.declared.limited(width)
+}
+
+// Forgets a width that was set by hand, so that the column fits its content again.
+pub fn Grid.reset_width(edit self, id: Str) fails UnknownColumn {
+  index = @index_of(id)
+  @columns[index].manual_width = none
+}
+
+// Returns the width that was set by hand, if any. To restore it in a later session, call resize.
+pub fn Grid.manual_width(self, id: Str) -> Width? fails UnknownColumn {
+  @columns[@index_of(id)].manual_width
+}
+
 // Lays the columns out in a viewport of the given width. Nothing is remembered between calls, so a
 // window that returns to a width returns to the same layout.
 pub fn Grid.layout(self, viewport: Width) -> Layout { layout.arrange(@columns, viewport) }

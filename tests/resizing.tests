@@ -1,0 +1,31 @@
+import datagrid { Column, Grid, UnknownColumn }
+import ./helpers { widths }
+
+fn one_column() -> Grid { Grid([Column { id: "a", min_width: 50, max_width: 300 }]) }
+
+test "a width set by hand outlasts new samples and any viewport, until it's reset" {
+  var grid = one_column()
+  grid.resize("a", 222)
+  grid.set_samples("a", [120])
+  expect widths(grid.layout(each(0, 100, 222, 5000))) == "a:222"
+  expect grid.manual_width("a") == 222
+
+  grid.reset_width("a")
+  expect widths(grid.layout(1000)) == "a:120"
+  expect grid.manual_width("a") is none
+}
+
+test "a drag stops at the column's limits" {
+  var grid = one_column()
+  grid.resize("a", each(49, -20, Int.min_value()))
+  expect grid.manual_width("a") == 50
+  grid.resize("a", each(301, Int.max_value()))
+  expect grid.manual_width("a") == 300
+}
+
+test "an unknown column can't be resized" {
+  var grid = one_column()
+  expect grid.resize("b", 90) fails UnknownColumn { id: "b" }
+  expect grid.reset_width("b") fails UnknownColumn { id: "b" }
+  expect grid.manual_width("b") fails UnknownColumn { id: "b" }
+}
