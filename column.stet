@@ -8,6 +8,10 @@ pub type Width = Int where 0 <= it <= widest
 
 pub data Column {
   id: Text,
+  // As room shrinks, the lowest priority leaves first. Of equals, the one declared last does.
+  priority: Int = 0,
+  // Keeps the column out of the detail row at its full width, even if the table has to scroll.
+  always_shown: Bool = false,
   min_width: Width = 40,
   max_width: Width = widest,
   // The room that the column's own title needs. Unlike a cell, it's never treated as an outlier.

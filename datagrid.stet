@@ -9,8 +9,10 @@ import ./layout
 
 pub type Width = column.Width
 pub type Column = column.Column
+pub type Options = layout.Options
 pub type Layout = layout.Layout
 pub type Placed = layout.Placed
+pub type Hidden = layout.Hidden
 
 // Each case holds the id of the column at fault.
 pub type InvalidColumn = duplicate_id(Text) | invalid_limits(Text)
@@ -30,9 +32,9 @@ UnknownColumn is Shown {
   fn text(self) -> Text { "no column has the id \"{@id}\"" }
 }
 
-pub type Grid { columns: List<ColumnState>, index_by_id: Map<Text, Size> }
+pub type Grid { columns: List<ColumnState>, index_by_id: Map<Text, Size>, options: Options }
 
-pub fn Grid.new(columns: [Column]) -> Grid fails InvalidColumn {
+pub fn Grid.new(columns: [Column], options: Options = Options {}) -> Grid fails InvalidColumn {
   var states = List<ColumnState>(), index_by_id = Map<Text, Size>()
   for index, declared in columns {
     if index_by_id.has(declared.id) { fail :duplicate_id(declared.id) }
@@ -41,7 +43,7 @@ pub fn Grid.new(columns: [Column]) -> Grid fails InvalidColumn {
     states.push(ColumnState { declared })
   }
 
-  Grid { columns: states, index_by_id }
+  Grid { columns: states, index_by_id, options }
 }
 
 // Fits a column to the widths of some of its cells, padding included, in place of any earlier
@@ -72,7 +74,7 @@ pub fn Grid.manual_width(self, id: Str) -> Width? fails UnknownColumn {
 
 // Lays the columns out in a viewport of the given width. Nothing is remembered between calls, so a
 // window that returns to a width returns to the same layout.
-pub fn Grid.layout(self, viewport: Width) -> Layout { layout.arrange(@columns, viewport) }
+pub fn Grid.layout(self, viewport: Width) -> Layout { layout.arrange(@columns, @options, viewport) }
 
 fn Grid.index_of(self, id: Str) -> Size fails UnknownColumn {
   @index_by_id.get(id) else fail UnknownColumn { id }

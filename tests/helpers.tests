@@ -1,6 +1,11 @@
-import datagrid { Layout }
+import datagrid { Column, Layout }
 
 // Lists the table's columns from left to right, as in "name:120 total:80".
 pub fn widths(layout: Layout) -> Text {
   layout.table.map(placed => "{placed.id}:{placed.width}").join(" ")
 }
+
+pub fn hidden(layout: Layout) -> Text { layout.detail.map(entry => entry.id).join(" ") }
+
+// A column that wants a width of 100, and can be squeezed to 40.
+pub fn plain(id: Str) -> Column { Column { id, header_width: 100 } }
