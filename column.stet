@@ -6,6 +6,8 @@ pub const widest = 0xffff_ffff
 // A whole number of pixels, or of any other unit that's used throughout.
 pub type Width = Int where 0 <= it <= widest
 
+pub type Side = left | right
+
 pub data Column {
   id: Text,
   // As room shrinks, the lowest priority leaves first. Of equals, the one declared last does.
@@ -16,6 +18,8 @@ pub data Column {
   max_width: Width = widest,
   // The room that the column's own title needs. Unlike a cell, it's never treated as an outlier.
   header_width: Width = 0,
+  // Moves the column to that side, where it stays put while the others scroll.
+  pin: Side? = none,
 }
 
 pub fn Column.has_valid_limits(self) -> Bool { 1 <= @min_width <= @max_width }
@@ -32,4 +36,13 @@ pub data ColumnState {
 // Returns the width that the column has when there's room for it.
 pub fn ColumnState.wanted_width(self) -> Width {
   @manual_width else @declared.limited(max(@content_width, @declared.header_width))
+}
+
+// Whether the column at index `a` is more important than the one at `b`.
+pub fn outranks(columns: [ColumnState], a: Int, b: Int) -> Bool {
+  first = columns[a].declared
+  second = columns[b].declared
+  if first.always_shown != second.always_shown { return first.always_shown }
+  if first.priority != second.priority { return first.priority > second.priority }
+  a < b
 }

@@ -8,6 +8,7 @@ import ./content
 import ./layout
 
 pub type Width = column.Width
+pub type Side = column.Side
 pub type Column = column.Column
 pub type Options = layout.Options
 pub type Layout = layout.Layout
@@ -70,6 +71,12 @@ pub fn Grid.reset_width(edit self, id: Str) fails UnknownColumn {
 // Returns the width that was set by hand, if any. To restore it in a later session, call resize.
 pub fn Grid.manual_width(self, id: Str) -> Width? fails UnknownColumn {
   @columns[@index_of(id)].manual_width
+}
+
+// Pins a column to a side, or with none, returns it to its place among the unpinned columns.
+pub fn Grid.set_pin(edit self, id: Str, side: Side?) fails UnknownColumn {
+  index = @index_of(id)
+  @columns[index].declared.pin = side
 }
 
 // Lays the columns out in a viewport of the given width. Nothing is remembered between calls, so a

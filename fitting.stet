@@ -3,7 +3,7 @@
 // The columns take the width that they want in order of importance. The first one that can't have
 // it makes do with what's left, down to its minimum, and those after it go to the detail row.
 
-import ./column { ColumnState, Width }
+import ./column { ColumnState, Width, outranks }
 
 // Returns a width for each column, or none if it goes to the detail row.
 pub fn fit(columns: [ColumnState], room: Int) -> List<Width?> {
@@ -23,14 +23,6 @@ fn room_taken_ahead(columns: [ColumnState]) -> List<Int> {
   }
 
   taken
-}
-
-fn outranks(columns: [ColumnState], a: Int, b: Int) -> Bool {
-  first = columns[a].declared
-  second = columns[b].declared
-  if first.always_shown != second.always_shown { return first.always_shown }
-  if first.priority != second.priority { return first.priority > second.priority }
-  a < b
 }
 
 fn fitted_width(state: ColumnState, taken: Int, room: Int) -> Width? {

@@ -1,11 +1,14 @@
 // Where everything goes at one viewport width.
 
-import ./column { ColumnState, Width }
+import ./column { ColumnState, Side, Width }
 import ./fitting
+import ./pinning
 
 pub data Options {
   // How much wider than the viewport the table may get before columns give way.
   scroll_allowance: Width = 0,
+  // How much of the viewport the pinned columns have to leave for the rest.
+  min_scrolling_width: Width = 120,
 }
 
 // A column in the table.
@@ -14,6 +17,7 @@ pub data Placed {
   index: Size,  // Its position among the declared columns.
   offset: Int,  // The distance from the table's left edge to its own, before any scrolling.
   width: Width,
+  pin: Side? = none,  // This is none if the column scrolls, even if it asked to be pinned.
 }
 
 // A column in the detail row.
@@ -27,19 +31,53 @@ pub type Layout {
   pub readonly table: List<Placed>,  // From left to right.
   pub readonly detail: List<Hidden>,  // In the order that they were declared.
   pub readonly width: Int,  // Of the whole table, which may be more or less than the viewport.
+  pub readonly left_width: Int,  // Of the columns that are pinned on the left.
+  pub readonly right_width: Int,
 }
+
+// Returns how much of the viewport is left between the pinned columns.
+pub fn Layout.scrolling_width(self) -> Int { @viewport - @left_width - @right_width }
 
 internal fn arrange(columns: [ColumnState], options: Options, viewport: Width) -> Layout {
   widths = fitting.fit(columns, viewport + options.scroll_allowance)
-  var placed = List<Placed>(), detail = List<Hidden>(), offset = 0
-  for index, state in columns {
-    if widths[index] is some(width) {
-      placed.push(Placed { id: state.declared.id, index, offset, width })
-      offset += width
-    } else {
-      detail.push(Hidden { id: state.declared.id, index })
+  var placed = place(columns, widths)
+  pinning.pin_within(edit placed, columns, viewport - options.min_scrolling_width)
+
+  Layout {
+    viewport,
+    detail: detail_row(columns, widths),
+    width: placed.sum(each => each.width),
+    left_width: pinned_width(placed, :left),
+    right_width: pinned_width(placed, :right),
+    table: placed,
+  }
+}
+
+// Lines up the columns that have a width: those for the left side, the unpinned, and those for the
+// right, each in the order that they were declared.
+fn place(columns: [ColumnState], widths: [Width?]) -> List<Placed> {
+  var placed = List<Placed>(), offset = 0
+  for pin in [some(Side.left), none, some(Side.right)] {
+    for index, state in columns {
+      if state.declared.pin == pin and widths[index] is some(width) {
+        placed.push(Placed { id: state.declared.id, index, offset, width })
+        offset += width
+      }
     }
   }
 
-  Layout { viewport, table: placed, detail, width: offset }
+  placed
+}
+
+fn detail_row(columns: [ColumnState], widths: [Width?]) -> List<Hidden> {
+  var detail = List<Hidden>()
+  for index, state in columns {
+    if widths[index] is none { detail.push(Hidden { id: state.declared.id, index }) }
+  }
+
+  detail
+}
+
+fn pinned_width(placed: [Placed], side: Side) -> Int {
+  placed.sum(each => if each.pin == side { each.width } else { 0 })
 }

@@ -1,4 +1,4 @@
-import datagrid { Column, Layout }
+import datagrid { Column, Layout, Side }
 
 // Lists the table's columns from left to right, as in "name:120 total:80".
 pub fn widths(layout: Layout) -> Text {
@@ -9,3 +9,8 @@ pub fn hidden(layout: Layout) -> Text { layout.detail.map(entry => entry.id).joi
 
 // A column that wants a width of 100, and can be squeezed to 40.
 pub fn plain(id: Str) -> Column { Column { id, header_width: 100 } }
+
+// A column that always has a width of 100.
+pub fn fixed(id: Str, pin: Side? = none) -> Column {
+  Column { ..plain(id), always_shown: true, pin }
+}

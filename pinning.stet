@@ -1,0 +1,29 @@
+// Decides which of the columns that ask to be pinned really are.
+
+import ./column { ColumnState, outranks }
+import ./layout { Placed }
+
+// Pins as many columns as fit in `room`. It works inward from the table's two edges, so a column
+// that's refused is next to the scrolling part, and joins it without changing places.
+pub fn pin_within(edit placed: [Placed], columns: [ColumnState], room: Int) {
+  // The columns in start..end aren't pinned yet.
+  var start = 0, end = placed.size, spare = room
+  while start < end {
+    left = placed[start]
+    right = placed[end - 1]
+    can_pin_left = columns[left.index].declared.pin == :left and left.width <= spare
+    can_pin_right = columns[right.index].declared.pin == :right and right.width <= spare
+
+    if can_pin_left and (not can_pin_right or outranks(columns, left.index, right.index)) {
+      spare -= left.width
+      placed[start].pin = :left
+      start += 1
+    } else if can_pin_right {
+      spare -= right.width
+      placed[end - 1].pin = :right
+      end -= 1
+    } else {
+      break
+    }
+  }
+}

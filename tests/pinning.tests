@@ -1,0 +1,61 @@
+import datagrid { Column, Grid, Layout, Options, UnknownColumn }
+import ./helpers { fixed, hidden, plain }
+
+// Draws the table as in "<a b c>", where a is pinned on the left and c on the right.
+fn pins(layout: Layout) -> Text {
+  layout.table
+    .map(placed => match placed.pin {
+      some(:left) => "<{placed.id}"
+      some(:right) => "{placed.id}>"
+      none => placed.id
+    })
+    .join(" ")
+}
+
+fn both_sides() -> Grid {
+  Grid(
+    [
+      fixed("y", :right),
+      fixed("m"),
+      fixed("a", :left),
+      Column { ..fixed("z", :right), priority: 1 },
+      fixed("b", :left),
+    ],
+    Options { min_scrolling_width: 150 },
+  )
+}
+
+// Pins are given up from the inside, and the columns never change places.
+expect pins(both_sides().layout(550)) == "<a <b m y> z>"
+expect pins(both_sides().layout(549)) == "<a b m y> z>"
+expect pins(both_sides().layout(449)) == "a b m y> z>"
+expect pins(both_sides().layout(250)) == "a b m y z>"
+expect pins(both_sides().layout(249)) == "a b m y z"
+expect pins(both_sides().layout(0)) == "a b m y z"
+
+test "the viewport is split among the three parts" {
+  layout = both_sides().layout(470)
+  expect (layout.left_width, layout.scrolling_width(), layout.right_width) == (100, 170, 200)
+}
+
+test "a pinned column that's dragged too wide keeps its width, and scrolls" {
+  var grid = Grid([fixed("a", :left), fixed("m"), fixed("z", :right)])
+  grid.resize("a", 390)
+  layout = grid.layout(500)
+  expect pins(layout) == "a m z>" and layout.table[0].width == 390
+}
+
+test "being pinned doesn't keep a column out of the detail row" {
+  layout = Grid([Column { ..plain("a"), pin: :left }, fixed("b", :left), fixed("m")]).layout(220)
+  expect pins(layout) == "<b m" and hidden(layout) == "a"
+}
+
+test "a column can be pinned and unpinned, and keeps its width" {
+  var grid = Grid([fixed("a"), fixed("b"), fixed("c")])
+  grid.resize("b", 77)
+  grid.set_pin("b", :right)
+  expect pins(grid.layout(500)) == "a c b>" and grid.layout(500).right_width == 77
+  grid.set_pin("b", none)
+  expect pins(grid.layout(500)) == "a b c"
+  expect grid.set_pin("d", :left) fails UnknownColumn { id: "d" }
+}
