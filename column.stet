@@ -20,6 +20,8 @@ pub data Column {
   header_width: Width = 0,
   // Moves the column to that side, where it stays put while the others scroll.
   pin: Side? = none,
+  // The labels of the headers above its own, outermost first, as in ["2026", "Q1"].
+  groups: List<Text> = [],
 }
 
 pub fn Column.has_valid_limits(self) -> Bool { 1 <= @min_width <= @max_width }

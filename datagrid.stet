@@ -5,6 +5,7 @@ pub module
 
 import ./column { ColumnState }
 import ./content
+import ./headers
 import ./layout
 
 pub type Width = column.Width
@@ -14,6 +15,7 @@ pub type Options = layout.Options
 pub type Layout = layout.Layout
 pub type Placed = layout.Placed
 pub type Hidden = layout.Hidden
+pub type Span = headers.Span
 
 // Each case holds the id of the column at fault.
 pub type InvalidColumn = duplicate_id(Text) | invalid_limits(Text)

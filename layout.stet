@@ -2,6 +2,7 @@
 
 import ./column { ColumnState, Side, Width }
 import ./fitting
+import ./headers { Span }
 import ./pinning
 
 pub data Options {
@@ -30,6 +31,7 @@ pub type Layout {
   pub readonly viewport: Width,
   pub readonly table: List<Placed>,  // From left to right.
   pub readonly detail: List<Hidden>,  // In the order that they were declared.
+  pub readonly header_rows: List<List<Span>>,  // The groups' headers, from the top row down.
   pub readonly width: Int,  // Of the whole table, which may be more or less than the viewport.
   pub readonly left_width: Int,  // Of the columns that are pinned on the left.
   pub readonly right_width: Int,
@@ -46,6 +48,7 @@ internal fn arrange(columns: [ColumnState], options: Options, viewport: Width) -
   Layout {
     viewport,
     detail: detail_row(columns, widths),
+    header_rows: headers.header_rows(placed, columns),
     width: placed.sum(each => each.width),
     left_width: pinned_width(placed, :left),
     right_width: pinned_width(placed, :right),
