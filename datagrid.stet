@@ -7,6 +7,7 @@ import ./column { ColumnState }
 import ./content
 import ./headers
 import ./layout
+import ./scrolling
 
 pub type Width = column.Width
 pub type Side = column.Side
@@ -16,6 +17,10 @@ pub type Layout = layout.Layout
 pub type Placed = layout.Placed
 pub type Hidden = layout.Hidden
 pub type Span = headers.Span
+pub type View = scrolling.View
+pub type VisibleColumn = scrolling.VisibleColumn
+pub type VisibleSpan = scrolling.VisibleSpan
+pub type Frame = scrolling.Frame
 
 // Each case holds the id of the column at fault.
 pub type InvalidColumn = duplicate_id(Text) | invalid_limits(Text)

@@ -4,6 +4,7 @@ import ./column { ColumnState, Side, Width }
 import ./fitting
 import ./headers { Span }
 import ./pinning
+import ./scrolling { View }
 
 pub data Options {
   // How much wider than the viewport the table may get before columns give way.
@@ -39,6 +40,13 @@ pub type Layout {
 
 // Returns how much of the viewport is left between the pinned columns.
 pub fn Layout.scrolling_width(self) -> Int { @viewport - @left_width - @right_width }
+
+// Returns the scroll position at which the table's right edge is in sight.
+pub fn Layout.max_scroll(self) -> Int { max(@width - @viewport, 0) }
+
+// Returns what's in sight at a scroll position. One past either end, which a touch screen or a
+// resize can leave behind, counts as that end.
+pub fn Layout.view(self, scroll: Int) -> View { scrolling.view_at(self, scroll) }
 
 internal fn arrange(columns: [ColumnState], options: Options, viewport: Width) -> Layout {
   widths = fitting.fit(columns, viewport + options.scroll_allowance)
