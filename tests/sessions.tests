@@ -1,0 +1,235 @@
+// Plays random sessions on small grids, and checks the layouts against slow, plain statements of
+// the rules, which share no code with the package.
+
+import datagrid { Column, Grid, Layout, Options, Side }
+
+// Small numbers make ties and exact fits common.
+type Few = Int where 0 <= it <= 2
+type Small = Int where 0 <= it <= 12
+type Label = g | h
+
+type Recipe {
+  priority: Few,
+  always_shown: Few,  // One in three is.
+  extra_minimum: Few,
+  range: Small,
+  header_width: Small,
+  pin: Side?,
+  groups: (Label?, Label?),
+}
+
+type Step = sample(u8, Small) | resize(u8, Small) | reset(u8) | pin(u8, Side?)
+
+// What the user has said about one column.
+type Known { column: Column, cell: Int = 0, manual: Int? = none }
+
+type Session { grid: Grid, known: List<Known>, options: Options }
+
+const widest_viewport = 60
+
+fn declare(index: Int, recipe: Recipe) -> Column {
+  Column {
+    id: "c{index}",
+    priority: recipe.priority,
+    always_shown: recipe.always_shown == 2,
+    min_width: 1 + recipe.extra_minimum,
+    max_width: 1 + recipe.extra_minimum + recipe.range,
+    header_width: recipe.header_width,
+    pin: recipe.pin,
+    groups: [recipe.groups.0, recipe.groups.1].filter_map(label => label.map(it => "{it}")),
+  }
+}
+
+fn play(recipes: [Recipe], limits: (Small, Small), steps: [Step]) -> Session {
+  columns = List.filled_by(min(recipes.size, 10), index => declare(index, recipes[index]))
+  options = Options { scroll_allowance: limits.0, min_scrolling_width: limits.1 }
+  var grid = Grid(columns, options), known = columns.map(column => Known { column })
+  for step in steps {
+    if known.is_empty() { break }
+    pick = match step {
+      :sample(n, _) | :resize(n, _) | :reset(n) | :pin(n, _) => Int(n)
+    }
+
+    edit picked = known[pick % columns.size]
+    match step {
+      :sample(_, cell) => {
+        grid.set_samples(picked.column.id, [cell])
+        picked.cell = cell
+      }
+      :resize(_, width) => {
+        grid.resize(picked.column.id, width)
+        picked.manual = width
+      }
+      :reset(_) => {
+        grid.reset_width(picked.column.id)
+        picked.manual = none
+      }
+      :pin(_, side) => {
+        grid.set_pin(picked.column.id, side)
+        picked.column.pin = side
+      }
+    }
+  }
+
+  Session { grid, known, options }
+}
+
+fn Known.wanted(self) -> Int {
+  width = @manual else max(@cell, @column.header_width)
+  min(max(width, @column.min_width), @column.max_width)
+}
+
+// Starts with every column at full width, and squeezes or drops the least important until they fit.
+fn expected_widths(session: Session, viewport: Int) -> Map<Int, Int> {
+  known = session.known
+  var widths = Map.of_pairs(List.filled_by(known.size, index => (index, known[index].wanted())))
+  loop {
+    optional = widths.keys().filter(index => not known[index].column.always_shown)
+    least = optional.min_by(index => (known[index].column.priority, -index)) else break
+    others = widths.values().sum() - known[least].wanted()
+    left_over = viewport + session.options.scroll_allowance - others
+    minimum = known[least].column.min_width
+    if left_over >= minimum or widths.size == 1 {
+      if known[least].manual is none and left_over < known[least].wanted() {
+        widths[least] = max(left_over, minimum)
+      }
+
+      break
+    }
+
+    _ = widths.swap_remove(least)
+  }
+
+  widths
+}
+
+fn side_order(side: Side?) -> Int {
+  match side {
+    some(:left) => 0
+    none => 1
+    some(:right) => 2
+  }
+}
+
+fn check_columns(session: Session, layout: Layout) {
+  expected = expected_widths(session, layout.viewport)
+  all = List.filled_by(session.known.size, index => index)
+  order = all
+    .filter(index => expected.has(index))
+    .sorted_by(index => side_order(session.known[index].column.pin))
+
+  expect layout.table.map(placed => Int(placed.index)) == order
+  expect layout.detail.map(entry => entry.id)
+    == all.filter(index => not expected.has(index)).map(index => "c{index}")
+
+  var edge = 0
+  for placed in layout.table {
+    expect placed.id == "c{placed.index}" and placed.offset == edge
+    expect expected.get(placed.index) == Int(placed.width)
+    edge += placed.width
+  }
+
+  expect layout.width == edge
+}
+
+fn check_pins(session: Session, layout: Layout) {
+  pinned = layout.table.filter(placed => placed.pin is not none)
+  spare = layout.viewport - session.options.min_scrolling_width - pinned.sum(each => each.width)
+  expect pinned.is_empty() or spare >= 0
+  expect pinned.all(placed => placed.pin == session.known[placed.index].column.pin)
+  expect layout.table.map(placed => side_order(placed.pin)).is_sorted()
+
+  // No pin is refused that there's room for.
+  unpinned = layout.table.filter(placed => placed.pin is none)
+  for (next, side) in [(unpinned.first(), Side.left), (unpinned.last(), Side.right)] {
+    if next is some(placed) and session.known[placed.index].column.pin == side {
+      expect placed.width > spare
+    }
+  }
+}
+
+fn check_headers(session: Session, layout: Layout) {
+  paths = layout.table.map(placed => session.known[placed.index].column.groups)
+  expect layout.header_rows.size == (paths.map(path => path.size).max() else 0)
+  for depth, row in layout.header_rows {
+    runs = List
+      .filled_by(paths.size, position => position)
+      .chunks_by(position => (layout.table[position].pin, paths[position].first_items(depth + 1)))
+      .filter(run => paths[run[0]].size > depth)
+
+    expect row.size == runs.size
+    for at, span in row {
+      run = runs[at]
+      first = layout.table[run[0]]
+      expect span.label == paths[run[0]][depth] and span.pin == first.pin
+      expect span.first == run[0] and span.count == run.size and span.offset == first.offset
+      expect span.width == run.sum(position => layout.table[position].width)
+    }
+  }
+}
+
+test "every layout follows the rules" (
+  recipes: List<Recipe>,
+  limits: (Small, Small),
+  steps: List<Step>,
+) {
+  session = play(recipes, limits, steps)
+  for viewport in 0..=widest_viewport {
+    layout = session.grid.layout(viewport)
+    check_columns(session, layout)
+    check_pins(session, layout)
+    check_headers(session, layout)
+  }
+}
+
+// Paints the viewport one pixel at a time, with the pinned columns on top. Each pixel holds the
+// position of its column in the table, and how far into that column it is.
+fn paint(layout: Layout, scroll: Int) -> List<(Int, Int)> {
+  var strip = List<(Int, Int)>()
+  for position, placed in layout.table {
+    for pixel in 0..placed.width { strip.push((position, pixel)) }
+  }
+
+  var screen = copy strip[scroll..].first_items(layout.viewport)
+  for at, pixel in strip {
+    pin = layout.table[pixel.0].pin
+    if pin == :left { screen[at] = pixel }
+    if pin == :right { screen[screen.size - (strip.size - at)] = pixel }
+  }
+
+  screen
+}
+
+type Viewport = Int where 0 <= it <= widest_viewport
+
+test "a view has just the pixels that a screen would show" (
+  recipes: List<Recipe>,
+  limits: (Small, Small),
+  viewport: Viewport,
+) {
+  layout = play(recipes, limits, []).grid.layout(viewport)
+  for scroll in 0..=max(layout.width - viewport, 0) {
+    view = layout.view(scroll)
+    var screen = List<(Int, Int)>()
+    for seen in view.columns {
+      position = layout.table.find(seen.column) else panic("a view's column is in the table")
+      expect screen.size == seen.frame.start < seen.frame.end
+      for x in seen.frame.start..seen.frame.end { screen.push((position, x - seen.frame.x)) }
+    }
+
+    expect view.scroll == scroll and screen == paint(layout, scroll)
+
+    // A span is in sight exactly where its columns are.
+    for depth, row in layout.header_rows {
+      expected = row.filter_map(span => {
+        start = try screen.find_where(pixel => 0 <= pixel.0 - span.first < span.count)
+        last = try screen.find_last_where(pixel => 0 <= pixel.0 - span.first < span.count)
+        (span.first, start, last + 1)
+      })
+
+      expect view.header_rows[depth].map(
+        seen => (seen.span.first, seen.frame.start, seen.frame.end)
+      ) == expected
+    }
+  }
+}
