@@ -33,11 +33,23 @@ pub data ColumnState {
   declared: Column,
   content_width: Width = 0,  // What its typical cells need.
   manual_width: Width? = none,
-} where declared.has_valid_limits()
+}
+  where declared.has_valid_limits()
+    and (if manual_width is some(width) {
+      declared.min_width <= width <= declared.max_width
+    } else {
+      true
+    })
 
 // Returns the width that the column has when there's room for it.
 pub fn ColumnState.wanted_width(self) -> Width {
   @manual_width else @declared.limited(max(@content_width, @declared.header_width))
+}
+
+// Whether a width respects both the column's limits and any width that was set by hand.
+pub spec fn ColumnState.allows(self, width: Int) -> Bool {
+  @declared.min_width <= width <= @declared.max_width
+    and (@manual_width is none or @manual_width == width)
 }
 
 // Whether the column at index `a` is more important than the one at `b`.

@@ -41,8 +41,18 @@ UnknownColumn is Shown {
 }
 
 pub type Grid { columns: List<ColumnState>, index_by_id: Map<Text, Size>, options: Options }
+  claim every id, index in @index_by_id {
+    index < @columns.size and @columns[index].declared.id == id
+  }
+  claim every index, state in @columns { @index_by_id.get(state.declared.id) == index }
 
 pub fn Grid.new(columns: [Column], options: Options = Options {}) -> Grid fails InvalidColumn {
+  claim if succeeds {
+    result.options == options
+      and result.columns.size == columns.size
+      and every index, declared in columns { result.columns[index].declared == declared }
+  }
+
   var states = List<ColumnState>(), index_by_id = Map<Text, Size>()
   for index, declared in columns {
     if index_by_id.has(declared.id) { fail :duplicate_id(declared.id) }
@@ -57,6 +67,8 @@ pub fn Grid.new(columns: [Column], options: Options = Options {}) -> Grid fails 
 // Fits a column to the widths of some of its cells, padding included, in place of any earlier
 // samples. Outliers are ignored, and so are empty cells, which have a width of 0.
 pub fn Grid.set_samples(edit self, id: Str, cells: [Width]) fails UnknownColumn {
+  claim @keeps_manual_widths_of(old self, except: none)
+
   index = @index_of(id)
   @columns[index].content_width = content.typical_width(cells)
 }
@@ -64,6 +76,14 @@ pub fn Grid.set_samples(edit self, id: Str, cells: [Width]) fails UnknownColumn 
 // Sets a column's width by hand. A drag can go past the column's limits, or even its left edge, so
 // the width stops at the nearest limit. The column keeps it until the next resize or reset_width.
 pub fn Grid.resize(edit self, id: Str, width: Int) fails UnknownColumn {
+  claim fails == not (old @columns).any(state => state.declared.id == id)
+  claim @keeps_manual_widths_of(old self, except: id)
+  claim every state in @columns {
+    if state.declared.id == id {
+      state.manual_width == min(max(width, state.declared.min_width), state.declared.max_width)
+    }
+  }
+
   index = @index_of(id)
   edit state = @columns[index]
   state.manual_width = state.declared.limited(width)
@@ -71,6 +91,8 @@ pub fn Grid.resize(edit self, id: Str, width: Int) fails UnknownColumn {
 
 // Forgets a width that was set by hand, so that the column fits its content again.
 pub fn Grid.reset_width(edit self, id: Str) fails UnknownColumn {
+  claim @keeps_manual_widths_of(old self, except: id)
+
   index = @index_of(id)
   @columns[index].manual_width = none
 }
@@ -82,14 +104,31 @@ pub fn Grid.manual_width(self, id: Str) -> Width? fails UnknownColumn {
 
 // Pins a column to a side, or with none, returns it to its place among the unpinned columns.
 pub fn Grid.set_pin(edit self, id: Str, side: Side?) fails UnknownColumn {
+  claim @keeps_manual_widths_of(old self, except: none)
+
   index = @index_of(id)
   @columns[index].declared.pin = side
 }
 
 // Lays the columns out in a viewport of the given width. Nothing is remembered between calls, so a
 // window that returns to a width returns to the same layout.
-pub fn Grid.layout(self, viewport: Width) -> Layout { layout.arrange(@columns, @options, viewport) }
+pub fn Grid.layout(self, viewport: Width) -> Layout {
+  claim every placed in result.table {
+    placed.index < @columns.size
+      and placed.id == @columns[placed.index].declared.id
+      and @columns[placed.index].allows(placed.width)
+  }
+
+  layout.arrange(@columns, @options, viewport)
+}
 
 fn Grid.index_of(self, id: Str) -> Size fails UnknownColumn {
   @index_by_id.get(id) else fail UnknownColumn { id }
+}
+
+spec fn Grid.keeps_manual_widths_of(self, before: Grid, except: Str?) -> Bool {
+  @columns.size == before.columns.size and every index, state in before.columns {
+    @columns[index].declared.id == state.declared.id
+      and (except == state.declared.id or @columns[index].manual_width == state.manual_width)
+  }
 }
