@@ -113,11 +113,30 @@ pub fn Grid.set_pin(edit self, id: Str, side: Side?) fails UnknownColumn {
 // Lays the columns out in a viewport of the given width. Nothing is remembered between calls, so a
 // window that returns to a width returns to the same layout.
 pub fn Grid.layout(self, viewport: Width) -> Layout {
+  // Every column is in exactly one place.
+  claim every index in 0..@columns.size {
+    result.table.count(placed => placed.index == index)
+        + result.detail.count(hidden => hidden.index == index)
+      == 1
+  }
+
+  claim every hidden in result.detail {
+    hidden.index < @columns.size and hidden.id == @columns[hidden.index].declared.id
+  }
+
   claim every placed in result.table {
     placed.index < @columns.size
       and placed.id == @columns[placed.index].declared.id
       and @columns[placed.index].allows(placed.width)
   }
+
+  claim layout.lie_side_by_side(result.table)
+  claim result.width == result.table.sum(placed => placed.width)
+
+  // The pinned columns leave the scrolling part its minimum, or else the whole viewport.
+  spec pinned = result.table.sum(placed => if placed.pin is none { 0 } else { placed.width })
+  claim viewport - pinned >= min(@options.min_scrolling_width, viewport)
+  claim result.scrolling_width() == viewport - pinned
 
   layout.arrange(@columns, @options, viewport)
 }

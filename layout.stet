@@ -67,9 +67,37 @@ internal fn arrange(columns: [ColumnState], options: Options, viewport: Width) -
 // Lines up the columns that have a width: those for the left side, the unpinned, and those for the
 // right, each in the order that they were declared.
 fn place(columns: [ColumnState], widths: [Width?]) -> List<Placed> {
+  require widths.size == columns.size
+
+  claim every index in 0..columns.size {
+    result.count(each => each.index == index) == Int(widths[index] is not none)
+  }
+
+  claim every each in result { is_placed_from(each, columns, widths) }
+  claim lie_side_by_side(result)
+
   var placed = List<Placed>(), offset = 0
-  for pin in [some(Side.left), none, some(Side.right)] {
+  pins = [some(Side.left), none, some(Side.right)]
+  for part, pin in pins {
+    invariant every index in 0..columns.size {
+      placed.count(each => each.index == index)
+        == Int(widths[index] is not none and part_of(columns[index].declared.pin) < part)
+    }
+
+    invariant every each in placed { is_placed_from(each, columns, widths) }
+    invariant lie_side_by_side(placed) and offset == right_edge(placed)
+
     for index, state in columns {
+      invariant every other in 0..columns.size {
+        placed.count(each => each.index == other) == Int(
+          widths[other] is not none
+            and part_of(columns[other].declared.pin) < part + Int(other < index)
+        )
+      }
+
+      invariant every each in placed { is_placed_from(each, columns, widths) }
+      invariant lie_side_by_side(placed) and offset == right_edge(placed)
+
       if state.declared.pin == pin and widths[index] is some(width) {
         placed.push(Placed { id: state.declared.id, index, offset, width })
         offset += width
@@ -81,8 +109,22 @@ fn place(columns: [ColumnState], widths: [Width?]) -> List<Placed> {
 }
 
 fn detail_row(columns: [ColumnState], widths: [Width?]) -> List<Hidden> {
+  require widths.size == columns.size
+
+  claim every index in 0..columns.size {
+    result.count(each => each.index == index) == Int(widths[index] is none)
+  }
+
+  claim every each in result {
+    each.index < columns.size and each.id == columns[each.index].declared.id
+  }
+
   var detail = List<Hidden>()
   for index, state in columns {
+    invariant every other in 0..columns.size {
+      detail.count(each => each.index == other) == Int(other < index and widths[other] is none)
+    }
+
     if widths[index] is none { detail.push(Hidden { id: state.declared.id, index }) }
   }
 
@@ -91,4 +133,32 @@ fn detail_row(columns: [ColumnState], widths: [Width?]) -> List<Hidden> {
 
 fn pinned_width(placed: [Placed], side: Side) -> Int {
   placed.sum(each => if each.pin == side { each.width } else { 0 })
+}
+
+spec fn part_of(pin: Side?) -> Int {
+  match pin {
+    some(:left) => 0
+    none => 1
+    some(:right) => 2
+  }
+}
+
+spec fn is_placed_from(placed: Placed, columns: [ColumnState], widths: [Width?]) -> Bool {
+  placed.index < min(columns.size, widths.size)
+    and placed.id == columns[placed.index].declared.id
+    and widths[placed.index] == placed.width
+    and placed.pin is none
+}
+
+// Each column starts where the one before it ends, and the first starts at 0.
+pub spec fn lie_side_by_side(placed: [Placed]) -> Bool {
+  every position, each in placed { each.offset == right_edge(placed[..position]) }
+}
+
+pub spec fn right_edge(placed: [Placed]) -> Int {
+  if placed.size == 0 {
+    0
+  } else {
+    placed[placed.size - 1].offset + placed[placed.size - 1].width
+  }
 }

@@ -6,9 +6,18 @@ import ./layout { Placed }
 // Pins as many columns as fit in `room`. It works inward from the table's two edges, so a column
 // that's refused is next to the scrolling part, and joins it without changing places.
 pub fn pin_within(edit placed: [Placed], columns: [ColumnState], room: Int) {
+  require every each in placed { each.pin is none }
+
+  claim pinned_total(placed) <= max(room, 0)
+  claim differ_only_in_pins(placed, old placed)
+
   // The columns in start..end aren't pinned yet.
   var start = 0, end = placed.size, spare = room
   while start < end {
+    invariant 0 <= start <= end <= placed.size and differ_only_in_pins(placed, old placed)
+    invariant every position in start..end { placed[position].pin is none }
+    invariant pinned_total(placed) == room - spare and spare >= min(room, 0)
+
     left = placed[start]
     right = placed[end - 1]
     can_pin_left = columns[left.index].declared.pin == :left and left.width <= spare
@@ -26,4 +35,12 @@ pub fn pin_within(edit placed: [Placed], columns: [ColumnState], room: Int) {
       break
     }
   }
+}
+
+pub spec fn pinned_total(placed: [Placed]) -> Int {
+  placed.sum(each => if each.pin is none { 0 } else { each.width })
+}
+
+pub spec fn differ_only_in_pins(a: [Placed], b: [Placed]) -> Bool {
+  a.size == b.size and every position, each in a { each == Placed { ..b[position], pin: each.pin } }
 }
