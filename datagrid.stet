@@ -5,6 +5,7 @@ pub module
 
 import ./column { ColumnState }
 import ./content
+import ./fitting
 import ./headers
 import ./layout
 import ./scrolling
@@ -47,6 +48,10 @@ pub type Grid { columns: List<ColumnState>, index_by_id: Map<Text, Size>, option
   claim every index, state in @columns { @index_by_id.get(state.declared.id) == index }
 
 pub fn Grid.new(columns: [Column], options: Options = Options {}) -> Grid fails InvalidColumn {
+  claim succeeds
+    == (columns.all_distinct(declared => declared.id)
+      and every declared in columns { 1 <= declared.min_width <= declared.max_width })
+
   claim if succeeds {
     result.options == options
       and result.columns.size == columns.size
@@ -84,9 +89,16 @@ pub fn Grid.resize(edit self, id: Str, width: Int) fails UnknownColumn {
     }
   }
 
+  // Dragging a column never moves that column into the detail row, or out of it.
+  claim every index, state in @columns {
+    if state.declared.id == id {
+      every viewport: Width { @shows(index, viewport) == (old self).shows(index, viewport) }
+    }
+  }
+
   index = @index_of(id)
-  edit state = @columns[index]
-  state.manual_width = state.declared.limited(width)
+  @columns[index].manual_width = @columns[index].declared.limited(width)
+  proof fitting.own_width_is_not_ahead(old @columns, @columns, index)
 }
 
 // Forgets a width that was set by hand, so that the column fits its content again.
@@ -120,6 +132,20 @@ pub fn Grid.layout(self, viewport: Width) -> Layout {
       == 1
   }
 
+  claim every index in 0..@columns.size {
+    result.table.any(placed => placed.index == index) == @shows(index, viewport)
+      and result.detail.any(hidden => hidden.index == index) != @shows(index, viewport)
+  }
+
+  // No column is hidden in favor of a less important one.
+  claim every hidden in result.detail {
+    declared = @columns[hidden.index].declared
+    not declared.always_shown and every placed in result.table {
+      other = @columns[placed.index].declared
+      other.always_shown or other.priority >= declared.priority
+    }
+  }
+
   claim every hidden in result.detail {
     hidden.index < @columns.size and hidden.id == @columns[hidden.index].declared.id
   }
@@ -138,6 +164,14 @@ pub fn Grid.layout(self, viewport: Width) -> Layout {
   claim viewport - pinned >= min(@options.min_scrolling_width, viewport)
   claim result.scrolling_width() == viewport - pinned
 
+  prove every a in 0..@columns.size {
+    every b in 0..@columns.size {
+      if fitting.is_ahead(@columns, a, b) and @shows(b, viewport) { @shows(a, viewport) }
+    }
+  } by {
+    fitting.more_important_columns_stay(@columns, a, b, viewport + @options.scroll_allowance)
+  }
+
   layout.arrange(@columns, @options, viewport)
 }
 
@@ -150,4 +184,8 @@ spec fn Grid.keeps_manual_widths_of(self, before: Grid, except: Str?) -> Bool {
     @columns[index].declared.id == state.declared.id
       and (except == state.declared.id or @columns[index].manual_width == state.manual_width)
   }
+}
+
+spec fn Grid.shows(self, index: Int, viewport: Int) -> Bool {
+  fitting.stays(@columns, index, viewport + @options.scroll_allowance)
 }

@@ -3,21 +3,36 @@
 // The columns take the width that they want in order of importance. The first one that can't have
 // it makes do with what's left, down to its minimum, and those after it go to the detail row.
 
+part proofs/fitting
+
 import ./column { ColumnState, Width, outranks }
 
 // Returns a width for each column, or none if it goes to the detail row.
 pub fn fit(columns: [ColumnState], room: Int) -> List<Width?> {
+  claim result.size == columns.size
+  claim every index, state in columns {
+    (result[index] is not none) == stays(columns, index, room)
+      and if result[index] is some(width) { state.allows(width) }
+  }
+
   taken = room_taken_ahead(columns)
   List.filled_by(columns.size, index => fitted_width(columns[index], taken[index], room))
 }
 
 // Returns, for each column, the total width that the more important ones want.
 fn room_taken_ahead(columns: [ColumnState]) -> List<Int> {
+  claim result.size == columns.size
+  claim every index in 0..columns.size { result[index] == wanted_ahead(columns, index) }
+
   var by_importance = List.filled_by(columns.size, index => index)
   by_importance.sort_with((a, b) => outranks(columns, a, b))
 
   var taken = List.filled(columns.size, 0), total = 0
-  for index in by_importance {
+  for rank, index in by_importance {
+    invariant total == by_importance[..rank].sum(other => wanted(columns, other))
+    invariant every done in by_importance[..rank] { taken[done] == wanted_ahead(columns, done) }
+
+    proof sorted_prefix_is_ahead(columns, by_importance, rank)
     taken[index] = total
     total += columns[index].wanted_width()
   }
@@ -34,4 +49,30 @@ fn fitted_width(state: ColumnState, taken: Int, room: Int) -> Width? {
   is_most_important = taken == 0
   if room - taken < declared.min_width and not is_most_important { return none }
   state.manual_width else declared.limited(min(state.wanted_width(), room - taken))
+}
+
+// Whether the column at `index` is in the table when there's that much room.
+pub spec fn stays(columns: [ColumnState], index: Int, room: Int) -> Bool {
+  ahead = wanted_ahead(columns, index)
+  columns.get(index) is some(state)
+    and (state.declared.always_shown or ahead == 0 or ahead + state.declared.min_width <= room)
+}
+
+pub spec fn wanted_ahead(columns: [ColumnState], index: Int) -> Int {
+  range_list(0, columns.size).sum(other => wanted_if_ahead(columns, other, index))
+}
+
+spec fn wanted_if_ahead(columns: [ColumnState], other: Int, index: Int) -> Int {
+  if is_ahead(columns, other, index) { wanted(columns, other) } else { 0 }
+}
+
+pub spec fn is_ahead(columns: [ColumnState], a: Int, b: Int) -> Bool {
+  columns.get(a) is some(first)
+    and columns.get(b) is some(second)
+    and (Int(first.declared.always_shown), first.declared.priority, b)
+      > (Int(second.declared.always_shown), second.declared.priority, a)
+}
+
+spec fn wanted(columns: [ColumnState], index: Int) -> Int {
+  if columns.get(index) is some(state) { state.wanted_width() } else { 0 }
 }
