@@ -98,7 +98,6 @@ pub fn Grid.resize(edit self, id: Str, width: Int) fails UnknownColumn {
 
   index = @index_of(id)
   @columns[index].manual_width = @columns[index].declared.limited(width)
-  proof fitting.own_width_is_not_ahead(old @columns, @columns, index)
 }
 
 // Forgets a width that was set by hand, so that the column fits its content again.

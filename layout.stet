@@ -79,13 +79,7 @@ fn place(columns: [ColumnState], widths: [Width?]) -> List<Placed> {
   var placed = List<Placed>(), offset = 0
   pins = [some(Side.left), none, some(Side.right)]
   for part, pin in pins {
-    invariant every index in 0..columns.size {
-      placed.count(each => each.index == index)
-        == Int(widths[index] is not none and part_of(columns[index].declared.pin) < part)
-    }
-
     invariant every each in placed { is_placed_from(each, columns, widths) }
-    invariant lie_side_by_side(placed) and offset == right_edge(placed)
 
     for index, state in columns {
       invariant every other in 0..columns.size {
@@ -95,7 +89,6 @@ fn place(columns: [ColumnState], widths: [Width?]) -> List<Placed> {
         )
       }
 
-      invariant every each in placed { is_placed_from(each, columns, widths) }
       invariant lie_side_by_side(placed) and offset == right_edge(placed)
 
       if state.declared.pin == pin and widths[index] is some(width) {

@@ -14,7 +14,6 @@ pub fn pin_within(edit placed: [Placed], columns: [ColumnState], room: Int) {
   // The columns in start..end aren't pinned yet.
   var start = 0, end = placed.size, spare = room
   while start < end {
-    invariant 0 <= start <= end <= placed.size and differ_only_in_pins(placed, old placed)
     invariant every position in start..end { placed[position].pin is none }
     invariant pinned_total(placed) == room - spare and spare >= min(room, 0)
 

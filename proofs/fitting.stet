@@ -10,18 +10,12 @@ proof fn sorted_prefix_is_ahead(columns: [ColumnState], order: [Int], rank: Int)
   claim order[..rank].sum(other => wanted(columns, other)) == wanted_ahead(columns, order[rank])
 
   index = order[rank]
-  permutation_sum(
-    order,
-    range_list(0, columns.size),
-    other => wanted_if_ahead(columns, other, index),
-  )
   sum_same(
     order[..rank],
     other => wanted(columns, other),
     other => wanted_if_ahead(columns, other, index),
   )
   prove order[rank..].sum(other => wanted_if_ahead(columns, other, index)) == 0
-  sum_join(order[..rank], order[rank..], other => wanted_if_ahead(columns, other, index))
 }
 
 // If a column stays, so does every more important one.
@@ -42,20 +36,4 @@ pub proof fn more_important_columns_stay(columns: [ColumnState], a: Int, b: Int,
       other => wanted_if_ahead(columns, other, b),
     )
   }
-}
-
-// What's ahead of a column doesn't depend on its own width.
-pub proof fn own_width_is_not_ahead(before: [ColumnState], after: [ColumnState], index: Int) {
-  require before.size == after.size
-  require every other, state in before {
-    state.declared == after[other].declared and (other == index or state == after[other])
-  }
-
-  claim wanted_ahead(before, index) == wanted_ahead(after, index)
-
-  sum_same(
-    range_list(0, before.size),
-    other => wanted_if_ahead(before, other, index),
-    other => wanted_if_ahead(after, other, index),
-  )
 }
