@@ -47,3 +47,14 @@ test "spans scroll and are cut off with their columns" {
 
   expect wide_table(400).view(200).header_rows[0].map(each => each.span.label) == ["H"]
 }
+
+test "a spreadsheet's worth of the widest columns doesn't overflow" {
+  widest = Column { id: "" }.max_width
+  layout = Grid(List.filled_by(16_384, index => Column {
+    ..fixed("c{index}"),
+    header_width: widest,
+  })).layout(1920)
+
+  expect layout.width == 16_384 * widest
+  expect layout.view(layout.max_scroll()).columns.map(each => each.column.id) == ["c16383"]
+}
