@@ -72,7 +72,7 @@ pub fn Grid.new(columns: [Column], options: Options = Options {}) -> Grid fails 
 // Fits a column to the widths of some of its cells, padding included, in place of any earlier
 // samples. Outliers are ignored, and so are empty cells, which have a width of 0.
 pub fn Grid.set_samples(edit self, id: Str, cells: [Width]) fails UnknownColumn {
-  claim @keeps_manual_widths_of(old self, except: none)
+  claim @keeps_settings_of(old self, except: none)
 
   index = @index_of(id)
   @columns[index].content_width = content.typical_width(cells)
@@ -82,7 +82,7 @@ pub fn Grid.set_samples(edit self, id: Str, cells: [Width]) fails UnknownColumn 
 // the width stops at the nearest limit. The column keeps it until the next resize or reset_width.
 pub fn Grid.resize(edit self, id: Str, width: Int) fails UnknownColumn {
   claim fails == not (old @columns).any(state => state.declared.id == id)
-  claim @keeps_manual_widths_of(old self, except: id)
+  claim @keeps_settings_of(old self, except: id)
   claim every state in @columns {
     if state.declared.id == id {
       state.manual_width == min(max(width, state.declared.min_width), state.declared.max_width)
@@ -102,7 +102,7 @@ pub fn Grid.resize(edit self, id: Str, width: Int) fails UnknownColumn {
 
 // Forgets a width that was set by hand, so that the column fits its content again.
 pub fn Grid.reset_width(edit self, id: Str) fails UnknownColumn {
-  claim @keeps_manual_widths_of(old self, except: id)
+  claim @keeps_settings_of(old self, except: id)
 
   index = @index_of(id)
   @columns[index].manual_width = none
@@ -115,7 +115,7 @@ pub fn Grid.manual_width(self, id: Str) -> Width? fails UnknownColumn {
 
 // Pins a column to a side, or with none, returns it to its place among the unpinned columns.
 pub fn Grid.set_pin(edit self, id: Str, side: Side?) fails UnknownColumn {
-  claim @keeps_manual_widths_of(old self, except: none)
+  claim @keeps_settings_of(old self, except: none)
 
   index = @index_of(id)
   @columns[index].declared.pin = side
@@ -178,11 +178,16 @@ fn Grid.index_of(self, id: Str) -> Size fails UnknownColumn {
   @index_by_id.get(id) else fail UnknownColumn { id }
 }
 
-spec fn Grid.keeps_manual_widths_of(self, before: Grid, except: Str?) -> Bool {
-  @columns.size == before.columns.size and every index, state in before.columns {
-    @columns[index].declared.id == state.declared.id
-      and (except == state.declared.id or @columns[index].manual_width == state.manual_width)
-  }
+// The options and declarations are the same, apart from pins, and so are the widths that were set
+// by hand, apart from that of the column `except`.
+spec fn Grid.keeps_settings_of(self, before: Grid, except: Str?) -> Bool {
+  @options == before.options
+    and @columns.size == before.columns.size
+    and every index, state in before.columns {
+      now = @columns[index]
+      now.declared == Column { ..state.declared, pin: now.declared.pin }
+        and (except == state.declared.id or now.manual_width == state.manual_width)
+    }
 }
 
 spec fn Grid.shows(self, index: Int, viewport: Int) -> Bool {
