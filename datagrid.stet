@@ -46,6 +46,14 @@ pub type Grid { columns: List<ColumnState>, index_by_id: Map<Text, Size>, option
     index < @columns.size and @columns[index].declared.id == id
   }
   claim every index, state in @columns { @index_by_id.get(state.declared.id) == index }
+  // No other call changes a width that was set by hand, and nor can one that's added later.
+  claim every pub method except [resize, reset_width] {
+    every state in old @columns {
+      every now in @columns {
+        if now.declared.id == state.declared.id { now.manual_width == state.manual_width }
+      }
+    }
+  }
 
 pub fn Grid.new(columns: [Column], options: Options = Options {}) -> Grid fails InvalidColumn {
   claim succeeds
@@ -55,7 +63,10 @@ pub fn Grid.new(columns: [Column], options: Options = Options {}) -> Grid fails 
   claim if succeeds {
     result.options == options
       and result.columns.size == columns.size
-      and every index, declared in columns { result.columns[index].declared == declared }
+      and every index, declared in columns {
+        state = result.columns[index]
+        state.declared == declared and state.content_width == 0 and state.manual_width is none
+      }
   }
 
   var states = List<ColumnState>(), index_by_id = Map<Text, Size>()
@@ -72,7 +83,13 @@ pub fn Grid.new(columns: [Column], options: Options = Options {}) -> Grid fails 
 // Fits a column to the widths of some of its cells, padding included, in place of any earlier
 // samples. Outliers are ignored, and so are empty cells, which have a width of 0.
 pub fn Grid.set_samples(edit self, id: Str, cells: [Width]) fails UnknownColumn {
-  claim @keeps_settings_of(old self, except: none)
+  claim succeeds == (old self).has_column(id)
+  claim @is_unchanged_from(old self, except: id)
+  claim every index, before in old @columns {
+    if before.declared.id == id {
+      @columns[index] == ColumnState { ..before, content_width: content.typical_width(cells) }
+    }
+  }
 
   index = @index_of(id)
   @columns[index].content_width = content.typical_width(cells)
@@ -81,11 +98,12 @@ pub fn Grid.set_samples(edit self, id: Str, cells: [Width]) fails UnknownColumn 
 // Sets a column's width by hand. A drag can go past the column's limits, or even its left edge, so
 // the width stops at the nearest limit. The column keeps it until the next resize or reset_width.
 pub fn Grid.resize(edit self, id: Str, width: Int) fails UnknownColumn {
-  claim fails == not (old @columns).any(state => state.declared.id == id)
-  claim @keeps_settings_of(old self, except: id)
-  claim every state in @columns {
-    if state.declared.id == id {
-      state.manual_width == min(max(width, state.declared.min_width), state.declared.max_width)
+  claim succeeds == (old self).has_column(id)
+  claim @is_unchanged_from(old self, except: id)
+  claim every index, before in old @columns {
+    if before.declared.id == id {
+      nearest = min(max(width, before.declared.min_width), before.declared.max_width)
+      @columns[index] == ColumnState { ..before, manual_width: nearest }
     }
   }
 
@@ -102,7 +120,13 @@ pub fn Grid.resize(edit self, id: Str, width: Int) fails UnknownColumn {
 
 // Forgets a width that was set by hand, so that the column fits its content again.
 pub fn Grid.reset_width(edit self, id: Str) fails UnknownColumn {
-  claim @keeps_settings_of(old self, except: id)
+  claim succeeds == (old self).has_column(id)
+  claim @is_unchanged_from(old self, except: id)
+  claim every index, before in old @columns {
+    if before.declared.id == id {
+      @columns[index] == ColumnState { ..before, manual_width: none }
+    }
+  }
 
   index = @index_of(id)
   @columns[index].manual_width = none
@@ -110,12 +134,25 @@ pub fn Grid.reset_width(edit self, id: Str) fails UnknownColumn {
 
 // Returns the width that was set by hand, if any. To restore it in a later session, call resize.
 pub fn Grid.manual_width(self, id: Str) -> Width? fails UnknownColumn {
+  claim succeeds == @has_column(id)
+  claim if succeeds {
+    every state in @columns {
+      if state.declared.id == id { result == state.manual_width }
+    }
+  }
+
   @columns[@index_of(id)].manual_width
 }
 
 // Pins a column to a side, or with none, returns it to its place among the unpinned columns.
 pub fn Grid.set_pin(edit self, id: Str, side: Side?) fails UnknownColumn {
-  claim @keeps_settings_of(old self, except: none)
+  claim succeeds == (old self).has_column(id)
+  claim @is_unchanged_from(old self, except: id)
+  claim every index, before in old @columns {
+    if before.declared.id == id {
+      @columns[index] == ColumnState { ..before, declared: Column { ..before.declared, pin: side } }
+    }
+  }
 
   index = @index_of(id)
   @columns[index].declared.pin = side
@@ -178,15 +215,15 @@ fn Grid.index_of(self, id: Str) -> Size fails UnknownColumn {
   @index_by_id.get(id) else fail UnknownColumn { id }
 }
 
-// The options and declarations are the same, apart from pins, and so are the widths that were set
-// by hand, apart from that of the column `except`.
-spec fn Grid.keeps_settings_of(self, before: Grid, except: Str?) -> Bool {
+spec fn Grid.has_column(self, id: Str) -> Bool { @columns.any(state => state.declared.id == id) }
+
+// The options are the same, and so is everything about each column but `except`. If no column has
+// that id, then nothing has changed.
+spec fn Grid.is_unchanged_from(self, before: Grid, except: Str) -> Bool {
   @options == before.options
     and @columns.size == before.columns.size
     and every index, state in before.columns {
-      now = @columns[index]
-      now.declared == Column { ..state.declared, pin: now.declared.pin }
-        and (except == state.declared.id or now.manual_width == state.manual_width)
+      state.declared.id == except or @columns[index] == state
     }
 }
 

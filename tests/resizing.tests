@@ -29,3 +29,14 @@ test "an unknown column can't be resized" {
   expect grid.reset_width("b") fails UnknownColumn { id: "b" }
   expect grid.manual_width("b") fails UnknownColumn { id: "b" }
 }
+
+test "each column has its own width set by hand" {
+  var grid = Grid([Column { id: "a" }, Column { id: "b" }, Column { id: "c" }])
+  grid.resize("b", 70)
+  grid.resize("c", 90)
+  expect grid.manual_width("a") is none
+  expect grid.manual_width("b") == 70 and grid.manual_width("c") == 90
+
+  grid.reset_width("b")
+  expect grid.manual_width("b") is none and grid.manual_width("c") == 90
+}

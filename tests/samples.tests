@@ -1,4 +1,4 @@
-import datagrid { Column, Grid, UnknownColumn }
+import datagrid { Column, Grid, UnknownColumn, Width }
 import ./helpers { widths }
 
 test "a column fits its latest samples, within its header and limits" {
@@ -15,4 +15,20 @@ test "samples for an unknown column are refused" {
   var grid = Grid([Column { id: "a" }])
   expect grid.set_samples("A", [90]) fails UnknownColumn { id: "A" }
   expect "{UnknownColumn { id: "A" }}" == `no column has the id "A"`
+}
+
+test "samples with no content replace the old ones too" {
+  var grid = Grid([Column { id: "a", header_width: 60 }])
+  grid.set_samples("a", [150])
+  grid.set_samples("a", List.filled(each(0, 1, 5), Width(0)))
+  expect widths(grid.layout(1000)) == "a:60"
+}
+
+test "every cell of a long sample counts, wherever it is" {
+  var cells = List.filled(10_000, Width(100))
+  cells[each(0, 100, 5001, 9999)] = 150
+
+  var grid = Grid([Column { id: "a" }])
+  grid.set_samples("a", cells)
+  expect widths(grid.layout(1000)) == "a:150"
 }
