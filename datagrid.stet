@@ -87,7 +87,9 @@ pub fn Grid.set_samples(edit self, id: Str, cells: [Width]) fails UnknownColumn 
   claim @is_unchanged_from(old self, except: id)
   claim every index, before in old @columns {
     if before.declared.id == id {
-      @columns[index] == ColumnState { ..before, content_width: content.typical_width(cells) }
+      fitted = @columns[index].content_width
+      content.is_typical(fitted, cells)
+        and @columns[index] == ColumnState { ..before, content_width: fitted }
     }
   }
 
