@@ -30,6 +30,18 @@ test "groups with one label under different parents stay apart" {
   expect spans(grid.layout(400)) == ["2025:0..1 2026:1..4", "Sales:0..1 Sales:1..3"]
 }
 
+test "neighbors share a span at every level that they have in common" {
+  grid = Grid([
+    grouped("a", ["2026", "Q1", "Jan", "Week 1"]),
+    grouped("b", ["2026", "Q1", "Jan", "Week 1"]),
+    grouped("c", ["2026", "Q1", "Jan", "Week 2"]),
+    grouped("d", ["2026", "Q1", "Feb", "Week 2"]),
+  ])
+
+  expect spans(grid.layout(400))
+    == ["2026:0..4", "Q1:0..4", "Jan:0..3 Feb:3..4", "Week 1:0..2 Week 2:2..3 Week 2:3..4"]
+}
+
 test "spans close up and rows go as columns leave" {
   grid = Grid([
     Column { ..plain("id"), priority: 1 },

@@ -1,12 +1,16 @@
 // Plays random sessions on small grids, and checks the layouts against slow, plain statements of
 // the rules, which share no code with the package.
 
-import datagrid { Column, Grid, Layout, Options, Side }
+import datagrid { Column, Frame, Grid, Layout, Options, Side, VisibleSpan, Width }
 
 // Small numbers make ties and exact fits common.
 type Few = Int where 0 <= it <= 2
 type Small = Int where 0 <= it <= 12
-type Label = g | h
+type Cells = List<Small> where it.size <= 25
+
+// Groups are mostly the same, so that neighbors often share several levels of them.
+type Depth = Int where 0 <= it <= 5
+type Groups { depth: Depth, odd_level: Depth? }
 
 type Recipe {
   priority: Few,
@@ -15,13 +19,13 @@ type Recipe {
   range: Small,
   header_width: Small,
   pin: Side?,
-  groups: (Label?, Label?),
+  groups: Groups,
 }
 
-type Step = sample(u8, Small) | resize(u8, Small) | reset(u8) | pin(u8, Side?)
+type Step = sample(u8, Cells) | resize(u8, Small) | reset(u8) | pin(u8, Side?)
 
 // What the user has said about one column.
-type Known { column: Column, cell: Int = 0, manual: Int? = none }
+type Known { column: Column, cells: List<Int> = [], manual: Int? = none }
 
 type Session { grid: Grid, known: List<Known>, options: Options }
 
@@ -36,7 +40,11 @@ fn declare(index: Int, recipe: Recipe) -> Column {
     max_width: 1 + recipe.extra_minimum + recipe.range,
     header_width: recipe.header_width,
     pin: recipe.pin,
-    groups: [recipe.groups.0, recipe.groups.1].filter_map(label => label.map(it => "{it}")),
+    groups: List.filled_by(recipe.groups.depth, level => if recipe.groups.odd_level == level {
+      "h"
+    } else {
+      "g"
+    }),
   }
 }
 
@@ -52,9 +60,9 @@ fn play(recipes: [Recipe], limits: (Small, Small), steps: [Step]) -> Session {
 
     edit picked = known[pick % columns.size]
     match step {
-      :sample(_, cell) => {
-        grid.set_samples(picked.column.id, [cell])
-        picked.cell = cell
+      :sample(_, cells) => {
+        grid.set_samples(picked.column.id, cells.map(cell => Width(cell)))
+        picked.cells = cells.map(cell => Int(cell))
       }
       :resize(_, width) => {
         grid.resize(picked.column.id, width)
@@ -74,8 +82,17 @@ fn play(recipes: [Recipe], limits: (Small, Small), steps: [Step]) -> Session {
   Session { grid, known, options }
 }
 
+// Sets the widest tenth aside, and takes back those that are close to the rest.
+fn Known.content(self) -> Int {
+  var rest = @cells.filter(cell => cell > 0).sorted(), aside = List<Int>()
+  count = rest.size
+  while count >= 3 and 10 * aside.size < count { aside.push(rest.pop() else break) }
+  ordinary = rest.max() else 0
+  aside.filter(cell => cell <= ordinary + ordinary / 2).max() else ordinary
+}
+
 fn Known.wanted(self) -> Int {
-  width = @manual else max(@cell, @column.header_width)
+  width = @manual else max(@content(), @column.header_width)
   min(max(width, @column.min_width), @column.max_width)
 }
 
@@ -132,6 +149,31 @@ fn check_columns(session: Session, layout: Layout) {
   expect layout.width == edge
 }
 
+// Each side's columns queue for a pin from the outside in. Of the two at the front, the more
+// important one that there's room for goes next.
+fn expected_pins(session: Session, layout: Layout) -> List<Side?> {
+  columns = layout.table.map(placed => session.known[placed.index].column)
+  var pins = List<Side?>.filled(columns.size, none)
+  var spare = layout.viewport - session.options.min_scrolling_width
+  loop {
+    waiting = List.filled_by(columns.size, at => at).filter(at => pins[at] is none)
+    fronts = [
+      waiting.find_where(at => columns[at].pin == :left),
+      waiting.find_last_where(at => columns[at].pin == :right),
+    ].filter_map(found => waiting[try found])
+
+    next = fronts
+        .filter(at => layout.table[at].width <= spare)
+        .max_by(at => (columns[at].always_shown, columns[at].priority, -layout.table[at].index))
+      else break
+
+    pins[next] = columns[next].pin
+    spare -= layout.table[next].width
+  }
+
+  pins
+}
+
 fn check_pins(session: Session, layout: Layout) {
   pinned = layout.table.filter(placed => placed.pin is not none)
   spare = layout.viewport - session.options.min_scrolling_width - pinned.sum(each => each.width)
@@ -146,6 +188,10 @@ fn check_pins(session: Session, layout: Layout) {
       expect placed.width > spare
     }
   }
+
+  expect layout.table.map(placed => placed.pin) == expected_pins(session, layout)
+  expect layout.left_width == pinned.filter(each => each.pin == :left).sum(each => each.width)
+  expect layout.right_width == pinned.filter(each => each.pin == :right).sum(each => each.width)
 }
 
 fn check_headers(session: Session, layout: Layout) {
@@ -174,6 +220,11 @@ test "every layout follows the rules" (
   steps: List<Step>,
 ) {
   session = play(recipes, limits, steps)
+  for known in session.known {
+    width = session.grid.manual_width(known.column.id)
+    expect width.map(it => Int(it)) == known.manual.map(_ => known.wanted())
+  }
+
   for viewport in 0..=widest_viewport {
     layout = session.grid.layout(viewport)
     check_columns(session, layout)
@@ -205,9 +256,10 @@ type Viewport = Int where 0 <= it <= widest_viewport
 test "a view has just the pixels that a screen would show" (
   recipes: List<Recipe>,
   limits: (Small, Small),
+  steps: List<Step>,
   viewport: Viewport,
 ) {
-  layout = play(recipes, limits, []).grid.layout(viewport)
+  layout = play(recipes, limits, steps).grid.layout(viewport)
   for scroll in 0..=max(layout.width - viewport, 0) {
     view = layout.view(scroll)
     var screen = List<(Int, Int)>()
@@ -220,16 +272,17 @@ test "a view has just the pixels that a screen would show" (
     expect view.scroll == scroll and screen == paint(layout, scroll)
 
     // A span is in sight exactly where its columns are.
+    expect view.header_rows.size == layout.header_rows.size
     for depth, row in layout.header_rows {
       expected = row.filter_map(span => {
         start = try screen.find_where(pixel => 0 <= pixel.0 - span.first < span.count)
         last = try screen.find_last_where(pixel => 0 <= pixel.0 - span.first < span.count)
-        (span.first, start, last + 1)
+        pixel = screen[start]
+        x = start - pixel.1 - (layout.table[pixel.0].offset - span.offset)
+        VisibleSpan { span, frame: Frame { x, start, end: last + 1 } }
       })
 
-      expect view.header_rows[depth].map(
-        seen => (seen.span.first, seen.frame.start, seen.frame.end)
-      ) == expected
+      expect view.header_rows[depth] == expected
     }
   }
 }
