@@ -194,6 +194,12 @@ pub fn Grid.layout(self, viewport: Width) -> Layout {
       and @columns[placed.index].allows(placed.width)
   }
 
+  // A column is only ever pinned to the side that it asked for.
+  claim every placed in result.table {
+    placed.pin is none or placed.pin == @columns[placed.index].declared.pin
+  }
+
+  claim result.viewport == viewport
   claim layout.lie_side_by_side(result.table)
   claim result.width == result.table.sum(placed => placed.width)
 

@@ -1,5 +1,7 @@
 // Where everything goes at one viewport width.
 
+part proofs/layout
+
 import ./column { ColumnState, Side, Width }
 import ./fitting
 import ./headers { Span }
@@ -37,6 +39,11 @@ pub type Layout {
   pub readonly left_width: Int,  // Of the columns that are pinned on the left.
   pub readonly right_width: Int,
 }
+  claim lie_side_by_side(@table) and @width == right_edge(@table)
+  claim every placed in @table { placed.width >= 1 and @is_in_its_part(placed) }
+  claim @left_width >= 0
+    and @right_width >= 0
+    and @left_width + @right_width <= min(@viewport, @width)
 
 // Returns how much of the viewport is left between the pinned columns.
 pub fn Layout.scrolling_width(self) -> Int { @viewport - @left_width - @right_width }
@@ -52,6 +59,7 @@ internal fn arrange(columns: [ColumnState], options: Options, viewport: Width) -
   widths = fitting.fit(columns, viewport + options.scroll_allowance)
   var placed = place(columns, widths)
   pinning.pin_within(edit placed, columns, viewport - options.min_scrolling_width)
+  proof parts_follow_pins(placed)
 
   Layout {
     viewport,
@@ -128,7 +136,22 @@ fn pinned_width(placed: [Placed], side: Side) -> Int {
   placed.sum(each => if each.pin == side { each.width } else { 0 })
 }
 
-spec fn part_of(pin: Side?) -> Int {
+// The table has three parts: what's pinned on the left, what scrolls, and what's pinned on the
+// right.
+pub spec fn Layout.is_in_its_part(self, placed: Placed) -> Bool {
+  is_in_part(placed, @left_width, @width - @right_width, @width)
+}
+
+spec fn is_in_part(placed: Placed, left_end: Int, right_start: Int, width: Int) -> Bool {
+  end = placed.offset + placed.width
+  match placed.pin {
+    some(:left) => 0 <= placed.offset and end <= left_end
+    none => left_end <= placed.offset and end <= right_start
+    some(:right) => right_start <= placed.offset and end <= width
+  }
+}
+
+pub spec fn part_of(pin: Side?) -> Int {
   match pin {
     some(:left) => 0
     none => 1
