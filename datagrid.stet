@@ -200,13 +200,23 @@ pub fn Grid.layout(self, viewport: Width) -> Layout {
   }
 
   claim result.viewport == viewport
-  claim layout.lie_side_by_side(result.table)
   claim result.width == result.table.sum(placed => placed.width)
 
   // The pinned columns leave the scrolling part its minimum, or else the whole viewport.
   spec pinned = result.table.sum(placed => if placed.pin is none { 0 } else { placed.width })
   claim viewport - pinned >= min(@options.min_scrolling_width, viewport)
   claim result.scrolling_width() == viewport - pinned
+
+  // So they do on screen, wherever the table is scrolled to. The scrolling columns are drawn over
+  // at least that much of it, unless they're narrower than that all together.
+  claim every scroll: Int {
+    if result.view(scroll) returns view {
+      minimum = min(@options.min_scrolling_width, viewport)
+      viewport - scrolling.drawn_width(view.columns, pinned: true) >= minimum
+        and scrolling.drawn_width(view.columns, pinned: false)
+          >= min(minimum, result.width - pinned)
+    }
+  }
 
   prove every a in 0..@columns.size {
     every b in 0..@columns.size {

@@ -53,7 +53,12 @@ pub fn Layout.max_scroll(self) -> Int { max(@width - @viewport, 0) }
 
 // Returns what's in sight at a scroll position. One past either end, which a touch screen or a
 // resize can leave behind, counts as that end.
-pub fn Layout.view(self, scroll: Int) -> View { scrolling.view_at(self, scroll) }
+pub fn Layout.view(self, scroll: Int) -> View {
+  // The claims on view_at say what's drawn at that position.
+  claim result.scroll == max(min(scroll, @width - @viewport), 0)
+
+  scrolling.view_at(self, scroll)
+}
 
 internal fn arrange(columns: [ColumnState], options: Options, viewport: Width) -> Layout {
   widths = fitting.fit(columns, viewport + options.scroll_allowance)

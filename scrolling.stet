@@ -1,8 +1,10 @@
 // What can be seen of a layout at one horizontal scroll position.
 
+part proofs/scrolling
+
 import ./column { Side }
 import ./headers { Span }
-import ./layout { Layout, Placed }
+import ./layout { Layout, Placed, lie_side_by_side, right_edge }
 
 // Where a column or a span is on screen, measured from the viewport's left edge.
 pub data Frame {
@@ -19,11 +21,21 @@ pub data VisibleSpan { span: Span, frame: Frame }
 pub data View { scroll: Int, columns: List<VisibleColumn>, header_rows: List<List<VisibleSpan>> }
 
 pub fn view_at(layout: Layout, requested: Int) -> View {
+  claim every seen in result.columns {
+    layout.table.has(seen.column) and is_framed(seen, layout, result.scroll)
+  }
+
+  // The columns fill the viewport as far as the table reaches, and none is drawn over another.
+  claim fill(result.columns, min(layout.viewport, layout.width))
+
+  // The scrolling columns get all that the pinned ones leave, if they're wide enough to fill it.
+  claim drawn_width(result.columns, pinned: true) == layout.left_width + layout.right_width
+  claim drawn_width(result.columns, pinned: false)
+    == min(layout.viewport, layout.width) - layout.left_width - layout.right_width
+
   scroll = requested.clamp(0, layout.max_scroll())
-  columns = layout.table.filter_map(column => {
-    frame = try frame_of(layout, scroll, column.pin, column.offset, column.width)
-    VisibleColumn { column, frame }
-  })
+  columns = layout.table.filter_map(column => visible_column(layout, scroll, column))
+  proof columns_fill_the_screen(layout, scroll, layout.table.size)
 
   header_rows = layout.header_rows.map(row => row.filter_map(span => {
     frame = try frame_of(layout, scroll, span.pin, span.offset, span.width)
@@ -31,6 +43,11 @@ pub fn view_at(layout: Layout, requested: Int) -> View {
   }))
 
   View { scroll, columns, header_rows }
+}
+
+fn visible_column(layout: Layout, scroll: Int, column: Placed) -> VisibleColumn? {
+  frame = try frame_of(layout, scroll, column.pin, column.offset, column.width)
+  VisibleColumn { column, frame }
 }
 
 // Returns none if that stretch of the table is out of sight.
@@ -45,4 +62,37 @@ fn frame_of(layout: Layout, scroll: Int, pin: Side?, offset: Int, width: Int) ->
   start = max(x, layout.left_width)
   end = min(x + width, layout.viewport - layout.right_width)
   if start < end { Frame { x, start, end } } else { none }
+}
+
+// A pinned column is wholly in sight wherever the table is scrolled to, and the others move with
+// it.
+spec fn is_framed(seen: VisibleColumn, layout: Layout, scroll: Int) -> Bool {
+  Frame { x, start, end } = seen.frame
+  column = seen.column
+  is_whole = start == x and end == x + column.width
+  x <= start < end <= x + column.width and match column.pin {
+    some(:left) => is_whole and x == column.offset
+    some(:right) =>
+      is_whole and min(layout.viewport, layout.width) - x == layout.width - column.offset
+    none => x == column.offset - scroll
+  }
+}
+
+// What's in sight of the columns runs from 0 to `end`, with no gap or overlap.
+pub spec fn fill(columns: [VisibleColumn], end: Int) -> Bool {
+  end_of(columns) == end
+    and every position, seen in columns { seen.frame.start == end_of(columns[..position]) }
+}
+
+spec fn end_of(columns: [VisibleColumn]) -> Int {
+  if columns.size == 0 { 0 } else { columns[columns.size - 1].frame.end }
+}
+
+// How much of the screen goes to the pinned columns, or to the others.
+pub spec fn drawn_width(columns: [VisibleColumn], pinned: Bool) -> Int {
+  columns.sum(seen => if (seen.column.pin is not none) == pinned {
+    seen.frame.end - seen.frame.start
+  } else {
+    0
+  })
 }

@@ -271,6 +271,10 @@ test "a view has just the pixels that a screen would show" (
 
     expect view.scroll == scroll and screen == paint(layout, scroll)
 
+    // The pinned columns leave the scrolling part its minimum on screen.
+    pinned = screen.count(pixel => layout.table[pixel.0].pin is not none)
+    expect viewport - pinned >= min(limits.1, viewport)
+
     // A span is in sight exactly where its columns are.
     expect view.header_rows.size == layout.header_rows.size
     for depth, row in layout.header_rows {
