@@ -43,6 +43,17 @@ pub data ColumnState {
 
 // Returns the width that the column has when there's room for it.
 pub fn ColumnState.wanted_width(self) -> Width {
+  claim @allows(result)
+
+  // Short of its maximum, the header and the content both fit, and there's no room to spare.
+  claim if @manual_width is none {
+    (result == @declared.max_width
+        or (result >= @content_width and result >= @declared.header_width))
+      and (result == @declared.min_width
+        or result <= @content_width
+        or result <= @declared.header_width)
+  }
+
   @manual_width else @declared.limited(max(@content_width, @declared.header_width))
 }
 

@@ -163,6 +163,8 @@ pub fn Grid.set_pin(edit self, id: Str, side: Side?) fails UnknownColumn {
 // Lays the columns out in a viewport of the given width. Nothing is remembered between calls, so a
 // window that returns to a width returns to the same layout.
 pub fn Grid.layout(self, viewport: Width) -> Layout {
+  spec room = viewport + @options.scroll_allowance
+
   // Every column is in exactly one place.
   claim every index in 0..@columns.size {
     result.table.count(placed => placed.index == index)
@@ -175,12 +177,15 @@ pub fn Grid.layout(self, viewport: Width) -> Layout {
       and result.detail.any(hidden => hidden.index == index) != @shows(index, viewport)
   }
 
-  // No column is hidden in favor of a less important one.
+  // No column is hidden in favor of a less important one. Of equals, the last declared leaves
+  // first.
   claim every hidden in result.detail {
     declared = @columns[hidden.index].declared
     not declared.always_shown and every placed in result.table {
       other = @columns[placed.index].declared
-      other.always_shown or other.priority >= declared.priority
+      other.always_shown
+        or other.priority > declared.priority
+        or (other.priority == declared.priority and placed.index < hidden.index)
     }
   }
 
@@ -192,7 +197,16 @@ pub fn Grid.layout(self, viewport: Width) -> Layout {
     placed.index < @columns.size
       and placed.id == @columns[placed.index].declared.id
       and @columns[placed.index].allows(placed.width)
+      and placed.width == fitting.width_in(@columns, placed.index, room)
   }
+
+  // Nothing is hidden or squeezed while there's room for it all, and the table is never emptied.
+  claim if @columns.sum(state => state.wanted_width()) <= room {
+    every index in 0..@columns.size { result.table.any(placed => placed.index == index) }
+      and every placed in result.table { placed.width == @columns[placed.index].wanted_width() }
+  }
+
+  claim result.table.is_empty() == @columns.is_empty()
 
   // A column is only ever pinned to the side that it asked for.
   claim every placed in result.table {
@@ -223,8 +237,11 @@ pub fn Grid.layout(self, viewport: Width) -> Layout {
       if fitting.is_ahead(@columns, a, b) and @shows(b, viewport) { @shows(a, viewport) }
     }
   } by {
-    fitting.more_important_columns_stay(@columns, a, b, viewport + @options.scroll_allowance)
+    fitting.more_important_columns_stay(@columns, a, b, room)
   }
+
+  proof fitting.some_column_stays(@columns, room)
+  proof fitting.all_stay_given_room(@columns, room)
 
   layout.arrange(@columns, @options, viewport)
 }

@@ -12,7 +12,9 @@ pub fn fit(columns: [ColumnState], room: Int) -> List<Width?> {
   claim result.size == columns.size
   claim every index, state in columns {
     (result[index] is not none) == stays(columns, index, room)
-      and if result[index] is some(width) { state.allows(width) }
+      and if result[index] is some(width) {
+        state.allows(width) and width == width_in(columns, index, room)
+      }
   }
 
   taken = room_taken_ahead(columns)
@@ -56,6 +58,13 @@ pub spec fn stays(columns: [ColumnState], index: Int, room: Int) -> Bool {
   ahead = wanted_ahead(columns, index)
   columns.get(index) is some(state)
     and (state.declared.always_shown or ahead == 0 or ahead + state.declared.min_width <= room)
+}
+
+// The width of a column that stays. One that can be squeezed gets no more than the others left it.
+pub spec fn width_in(columns: [ColumnState], index: Int, room: Int) -> Int {
+  state = columns.get(index) else return 0
+  if state.declared.always_shown or state.manual_width is not none { return state.wanted_width() }
+  max(min(state.wanted_width(), room - wanted_ahead(columns, index)), state.declared.min_width)
 }
 
 pub spec fn wanted_ahead(columns: [ColumnState], index: Int) -> Int {

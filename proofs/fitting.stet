@@ -37,3 +37,64 @@ pub proof fn more_important_columns_stay(columns: [ColumnState], a: Int, b: Int,
     )
   }
 }
+
+// With room for all that the columns want, each of them stays and has what it wants.
+pub proof fn all_stay_given_room(columns: [ColumnState], room: Int) {
+  claim if columns.sum(state => state.wanted_width()) <= room {
+    every index, state in columns {
+      stays(columns, index, room) and width_in(columns, index, room) == state.wanted_width()
+    }
+  }
+
+  prove every index, state in columns {
+    wanted_ahead(columns, index) + state.wanted_width() <= columns.sum(each => each.wanted_width())
+  } by {
+    wanted_ahead_is_part_of_total(columns, index)
+  }
+}
+
+proof fn wanted_ahead_is_part_of_total(columns: [ColumnState], index: Int) {
+  require 0 <= index < columns.size
+
+  claim wanted_ahead(columns, index) + columns[index].wanted_width()
+    <= columns.sum(state => state.wanted_width())
+
+  indexes = range_list(0, columns.size)
+  sum_differs_at(
+    indexes,
+    index,
+    other => wanted_if_ahead(columns, other, index),
+    other => wanted_if_ahead(columns, other, index)
+      + if other == index { wanted(columns, index) } else { 0 },
+  )
+  sum_le(
+    indexes,
+    other => wanted_if_ahead(columns, other, index)
+      + if other == index { wanted(columns, index) } else { 0 },
+    other => wanted(columns, other),
+  )
+  prove indexes.sum(other => wanted(columns, other)) == columns.sum(state => state.wanted_width())
+}
+
+pub proof fn some_column_stays(columns: [ColumnState], room: Int) {
+  claim columns.size == 0 or any index in 0..columns.size { stays(columns, index, room) }
+
+  if columns.size > 0 {
+    first = most_important(columns, columns.size)
+    prove wanted_ahead(columns, first) == 0
+    prove stays(columns, first, room)
+  }
+}
+
+// The index of the most important of the first `count` columns.
+spec fn most_important(columns: [ColumnState], count: Int) -> Int {
+  decreases count
+  claim 0 <= result < max(count, 1)
+  claim if count <= columns.size {
+    every other in 0..count { not is_ahead(columns, other, result) }
+  }
+
+  if count <= 1 { return 0 }
+  best = most_important(columns, count - 1)
+  if is_ahead(columns, count - 1, best) { count - 1 } else { best }
+}
