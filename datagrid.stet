@@ -8,6 +8,7 @@ import ./content
 import ./fitting
 import ./headers
 import ./layout
+import ./pinning
 import ./scrolling
 
 pub type Width = column.Width
@@ -208,6 +209,9 @@ pub fn Grid.layout(self, viewport: Width) -> Layout {
 
   claim result.table.is_empty() == @columns.is_empty()
 
+  claim layout.are_in_order(result.table, @columns)
+  claim every at in 1..result.detail.size { result.detail[at - 1].index < result.detail[at].index }
+
   // A column is only ever pinned to the side that it asked for.
   claim every placed in result.table {
     placed.pin is none or placed.pin == @columns[placed.index].declared.pin
@@ -220,6 +224,13 @@ pub fn Grid.layout(self, viewport: Width) -> Layout {
   spec pinned = result.table.sum(placed => if placed.pin is none { 0 } else { placed.width })
   claim viewport - pinned >= min(@options.min_scrolling_width, viewport)
   claim result.scrolling_width() == viewport - pinned
+
+  // A pin is only refused for lack of room.
+  claim pinning.has_no_room_for_more(
+    result.table,
+    @columns,
+    viewport - @options.min_scrolling_width,
+  )
 
   // So they do on screen, wherever the table is scrolled to. The scrolling columns are drawn over
   // at least that much of it, unless they're narrower than that all together.

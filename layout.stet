@@ -88,11 +88,13 @@ fn place(columns: [ColumnState], widths: [Width?]) -> List<Placed> {
 
   claim every each in result { is_placed_from(each, columns, widths) }
   claim lie_side_by_side(result)
+  claim are_in_order(result, columns)
 
   var placed = List<Placed>(), offset = 0
   pins = [some(Side.left), none, some(Side.right)]
   for part, pin in pins {
     invariant every each in placed { is_placed_from(each, columns, widths) }
+    invariant every each in placed { rank_of(each, columns).0 < part }
 
     for index, state in columns {
       invariant every other in 0..columns.size {
@@ -103,6 +105,8 @@ fn place(columns: [ColumnState], widths: [Width?]) -> List<Placed> {
       }
 
       invariant lie_side_by_side(placed) and offset == right_edge(placed)
+      invariant are_in_order(placed, columns)
+      invariant every each in placed { rank_of(each, columns) < (part, index) }
 
       if state.declared.pin == pin and widths[index] is some(width) {
         placed.push(Placed { id: state.declared.id, index, offset, width })
@@ -125,11 +129,15 @@ fn detail_row(columns: [ColumnState], widths: [Width?]) -> List<Hidden> {
     each.index < columns.size and each.id == columns[each.index].declared.id
   }
 
+  claim every at in 1..result.size { result[at - 1].index < result[at].index }
+
   var detail = List<Hidden>()
   for index, state in columns {
     invariant every other in 0..columns.size {
       detail.count(each => each.index == other) == Int(other < index and widths[other] is none)
     }
+
+    invariant every each in detail { each.index < index }
 
     if widths[index] is none { detail.push(Hidden { id: state.declared.id, index }) }
   }
@@ -162,6 +170,18 @@ pub spec fn part_of(pin: Side?) -> Int {
     none => 1
     some(:right) => 2
   }
+}
+
+// Those that ask for the left come first and those for the right last, each in declared order.
+pub spec fn are_in_order(placed: [Placed], columns: [ColumnState]) -> Bool {
+  every at in 1..placed.size {
+    rank_of(placed[at - 1], columns) < rank_of(placed[at], columns)
+  }
+}
+
+spec fn rank_of(placed: Placed, columns: [ColumnState]) -> (Int, Int) {
+  state = columns.get(placed.index) else return (0, 0)
+  (part_of(state.declared.pin), placed.index)
 }
 
 spec fn is_placed_from(placed: Placed, columns: [ColumnState], widths: [Width?]) -> Bool {

@@ -12,6 +12,7 @@ pub fn pin_within(edit placed: [Placed], columns: [ColumnState], room: Int) {
   claim pinned_total(placed) <= max(room, 0)
   claim differ_only_in_pins(placed, old placed)
   claim pins_are_at_the_ends(placed)
+  claim has_no_room_for_more(placed, columns, room)
   claim every each in placed {
     each.pin is none or each.pin == columns[each.index].declared.pin
   }
@@ -54,5 +55,18 @@ pub spec fn differ_only_in_pins(a: [Placed], b: [Placed]) -> Bool {
 pub spec fn pins_are_at_the_ends(placed: [Placed]) -> Bool {
   every later in 0..placed.size {
     every earlier in 0..later { part_of(placed[earlier].pin) <= part_of(placed[later].pin) }
+  }
+}
+
+// If the outermost scrolling column on a side asked to be pinned there, it doesn't fit in `room`.
+pub spec fn has_no_room_for_more(placed: [Placed], columns: [ColumnState], room: Int) -> Bool {
+  every at, each in placed {
+    if each.pin is none and pinned_total(placed) + each.width <= room {
+      columns.get(each.index) is some(state) and match state.declared.pin {
+        some(:left) => at > 0 and placed[at - 1].pin is none
+        some(:right) => at + 1 < placed.size and placed[at + 1].pin is none
+        none => true
+      }
+    }
   }
 }
