@@ -212,6 +212,8 @@ pub fn Grid.layout(self, viewport: Width) -> Layout {
   claim layout.are_in_order(result.table, @columns)
   claim every at in 1..result.detail.size { result.detail[at - 1].index < result.detail[at].index }
 
+  claim headers.are_headers_of(result.header_rows, result.table, @columns)
+
   // A column is only ever pinned to the side that it asked for.
   claim every placed in result.table {
     placed.pin is none or placed.pin == @columns[placed.index].declared.pin
