@@ -32,6 +32,7 @@ pub fn typical_width(cells: [Width]) -> Width {
   suspects = if filled.size < 3 { 0 } else { filled.size.ceil_div(10) }
   ordinary = filled[filled.size - suspects - 1]
 
+  // The claims count cells, and these steps turn each count into a comparison with `ordinary`.
   spec rank = filled.size - suspects - 1
   prove filled.size == cells.count(cell => cell > 0)
   prove every width: Width {

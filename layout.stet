@@ -93,7 +93,6 @@ fn place(columns: [ColumnState], widths: [Width?]) -> List<Placed> {
   var placed = List<Placed>(), offset = 0
   pins = [some(Side.left), none, some(Side.right)]
   for part, pin in pins {
-    invariant every each in placed { is_placed_from(each, columns, widths) }
     invariant every each in placed { rank_of(each, columns).0 < part }
 
     for index, state in columns {
@@ -106,6 +105,8 @@ fn place(columns: [ColumnState], widths: [Width?]) -> List<Placed> {
 
       invariant lie_side_by_side(placed) and offset == right_edge(placed)
       invariant are_in_order(placed, columns)
+
+      // So this column belongs after all that have been placed.
       invariant every each in placed { rank_of(each, columns) < (part, index) }
 
       if state.declared.pin == pin and widths[index] is some(width) {
@@ -133,6 +134,7 @@ fn detail_row(columns: [ColumnState], widths: [Width?]) -> List<Hidden> {
 
   var detail = List<Hidden>()
   for index, state in columns {
+    // Each hidden column so far is listed once.
     invariant every other in 0..columns.size {
       detail.count(each => each.index == other) == Int(other < index and widths[other] is none)
     }

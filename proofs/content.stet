@@ -15,15 +15,9 @@ proof fn passes_by_rank(cells: [Width], filled: [Width], rank: Int, passes: fn(W
 
   claim passes(filled[rank]) == (cells.count(passes) >= filled.size - rank)
 
-  prove cells.count(passes) == cells.filter(cell => cell > 0).count(passes)
-  prove cells.count(passes) == filled.count(passes)
-
   if passes(filled[rank]) {
     prove filled[rank..].count(passes) == filled.size - rank
-    prove filled.count(passes) == filled[..rank].count(passes) + filled[rank..].count(passes)
   } else {
     prove filled[..rank + 1].count(passes) == 0
-    prove filled.count(passes)
-      == filled[..rank + 1].count(passes) + filled[rank + 1..].count(passes)
   }
 }

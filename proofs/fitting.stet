@@ -10,11 +10,6 @@ proof fn sorted_prefix_is_ahead(columns: [ColumnState], order: [Int], rank: Int)
   claim order[..rank].sum(other => wanted(columns, other)) == wanted_ahead(columns, order[rank])
 
   index = order[rank]
-  sum_same(
-    order[..rank],
-    other => wanted(columns, other),
-    other => wanted_if_ahead(columns, other, index),
-  )
   prove order[rank..].sum(other => wanted_if_ahead(columns, other, index)) == 0
 }
 
@@ -45,35 +40,6 @@ pub proof fn all_stay_given_room(columns: [ColumnState], room: Int) {
       stays(columns, index, room) and width_in(columns, index, room) == state.wanted_width()
     }
   }
-
-  prove every index, state in columns {
-    wanted_ahead(columns, index) + state.wanted_width() <= columns.sum(each => each.wanted_width())
-  } by {
-    wanted_ahead_is_part_of_total(columns, index)
-  }
-}
-
-proof fn wanted_ahead_is_part_of_total(columns: [ColumnState], index: Int) {
-  require 0 <= index < columns.size
-
-  claim wanted_ahead(columns, index) + columns[index].wanted_width()
-    <= columns.sum(state => state.wanted_width())
-
-  indexes = range_list(0, columns.size)
-  sum_differs_at(
-    indexes,
-    index,
-    other => wanted_if_ahead(columns, other, index),
-    other => wanted_if_ahead(columns, other, index)
-      + if other == index { wanted(columns, index) } else { 0 },
-  )
-  sum_le(
-    indexes,
-    other => wanted_if_ahead(columns, other, index)
-      + if other == index { wanted(columns, index) } else { 0 },
-    other => wanted(columns, other),
-  )
-  prove indexes.sum(other => wanted(columns, other)) == columns.sum(state => state.wanted_width())
 }
 
 pub proof fn some_column_stays(columns: [ColumnState], room: Int) {
