@@ -219,6 +219,13 @@ pub fn Grid.layout(self, viewport: Width) -> Layout {
     placed.pin is none or placed.pin == @columns[placed.index].declared.pin
   }
 
+  // A pin is only refused for lack of room.
+  claim pinning.has_no_room_for_more(
+    result.table,
+    @columns,
+    viewport - @options.min_scrolling_width,
+  )
+
   claim result.viewport == viewport
   claim result.width == result.table.sum(placed => placed.width)
 
@@ -226,13 +233,6 @@ pub fn Grid.layout(self, viewport: Width) -> Layout {
   spec pinned = result.table.sum(placed => if placed.pin is none { 0 } else { placed.width })
   claim viewport - pinned >= min(@options.min_scrolling_width, viewport)
   claim result.scrolling_width() == viewport - pinned
-
-  // A pin is only refused for lack of room.
-  claim pinning.has_no_room_for_more(
-    result.table,
-    @columns,
-    viewport - @options.min_scrolling_width,
-  )
 
   // So they do on screen, wherever the table is scrolled to. The scrolling columns are drawn over
   // at least that much of it, unless they're narrower than that all together.
