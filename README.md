@@ -79,21 +79,49 @@ With 16,384 columns, a layout takes about 3 ms and a view about 0.1 ms.
 
 ## What's proved
 
-For every grid and viewport, a layout that's returned keeps these rules:
+These hold for every grid, viewport and scroll position. They're about calls that return: indexes,
+sums and the range of a width that you pass in are checked at run time.
 
+**Calls**
+- `set_samples`, `resize`, `reset_width` and `set_pin` each make their one change to the column that
+  you name, and leave the rest of it, the other columns and the options as they were.
+- `manual_width` returns that column's width. Only resizing or resetting that column changes it.
+- Those five fail just when the id wasn't declared, and then change nothing. `Grid` fails just on a
+  repeated id or impossible limits, and otherwise starts with no samples and no widths set by hand.
+- A column's content is as wide as the widest of its latest cells that isn't an outlier. That leaves
+  at most a tenth of the filled cells wider, rounded up. However huge a tenth of them are, it's at
+  most 1.5 times the widest of the others.
+
+**A layout**
 - Each column is in the table or the detail row, exactly once.
-- A column in the table is within its limits, and has exactly the width that was set by hand, if
-  any. Only resizing or resetting that column changes such a width.
-- Pinned columns leave the scrolling part its minimum width, or the whole viewport if that's less.
 - A column that's hidden at one viewport is hidden at every narrower one.
-- An `always_shown` column is never hidden. No other is hidden while one of lower priority is in the
-  table, unless that one is `always_shown`.
+- An `always_shown` column is never hidden. No other is hidden while a less important one is in the
+  table, and the `always_shown` count as the most important.
+- Nothing is hidden or squeezed while there's room for it all, and if there are any columns, at
+  least one is in the table.
 - Resizing a column never moves that column into the detail row or out of it.
-- The table's columns lie side by side from offset 0, with no gap or overlap.
+- A column in the table is within its limits, and has exactly the width that was set by hand, if
+  any. Otherwise it has what its content and header need, as far as its limits allow. Unless it's
+  `always_shown`, that's cut to the room that more important columns leave, down to its minimum.
+- The table's columns lie side by side from offset 0, with no gap or overlap. Those that ask for the
+  left come first and those for the right last. Each part, and the detail row, is in declared order.
+- Pinned columns leave the scrolling part its minimum width, or the whole viewport if that's less.
+  A column is only pinned to the side that it asked for, and only refused if it doesn't fit or a
+  column further out was refused.
+- At every level of grouping, each run of neighbors with the same pin and the same groups down to
+  that level has one span, with their label, offset and width. There are no other spans.
+
+**A view**
+- Its columns fill the viewport as far as the table reaches, and none is drawn over another.
+- Pinned columns are wholly in sight and stay put. The others move by the scroll position, which
+  stops at either end.
+- What's drawn of the pinned columns leaves the scrolling part its minimum, or the whole viewport if
+  that's less. The scrolling columns cover at least that much, unless together they're narrower.
 
 ## What's only tested
 
-Ignoring outliers, the exact widths of columns that weren't set by hand, the columns' order, which
-pins are granted, header spans and views are tested by examples and on generated input. Layouts are
-compared with a plain model, and views with a screen that's painted pixel by pixel. Indexes, sums
-and the range of a width that you pass in are checked at run time.
+- Which spans are in a view, and where. Random views are compared with a screen that's painted pixel
+  by pixel.
+- Which side gets a pin when there's room for only one, and that the table only scrolls for the
+  reasons above. Random sessions are compared with a plain model.
+- Which id and reason a failure gives, its message, and the demo, by examples.
