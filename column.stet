@@ -1,7 +1,10 @@
 // What a caller declares about a column, and what the grid has learned about it since.
 
-// No screen comes near this. It lets the widths of two billion columns add up without overflow.
+// No screen comes near this.
 pub const widest = 0xffff_ffff
+
+// Any more of the widest columns would add up to more than an Int holds.
+pub const most_columns = 1 << 31
 
 // A whole number of pixels, or of any other unit that's used throughout.
 pub type Width = Int where 0 <= it <= widest
@@ -65,6 +68,8 @@ pub spec fn ColumnState.allows(self, width: Int) -> Bool {
 
 // Whether the column at index `a` is more important than the one at `b`.
 pub fn outranks(columns: [ColumnState], a: Int, b: Int) -> Bool {
+  require 0 <= a < columns.size, 0 <= b < columns.size
+
   first = columns[a].declared
   second = columns[b].declared
   if first.always_shown != second.always_shown { return first.always_shown }

@@ -3,7 +3,9 @@
 
 pub module
 
-import ./column { ColumnState }
+must not panic
+
+import ./column { ColumnState, most_columns }
 import ./content
 import ./fitting
 import ./headers
@@ -43,6 +45,7 @@ UnknownColumn is Shown {
 }
 
 pub type Grid { columns: List<ColumnState>, index_by_id: Map<Text, Size>, options: Options }
+  claim @columns.size <= most_columns
   claim every id, index in @index_by_id {
     index < @columns.size and @columns[index].declared.id == id
   }
@@ -57,6 +60,8 @@ pub type Grid { columns: List<ColumnState>, index_by_id: Map<Text, Size>, option
   }
 
 pub fn Grid.new(columns: [Column], options: Options = Options {}) -> Grid fails InvalidColumn {
+  require columns.size <= most_columns
+
   claim succeeds
     == (columns.all_distinct(declared => declared.id)
       and every declared in columns { 1 <= declared.min_width <= declared.max_width })

@@ -5,10 +5,12 @@
 
 part proofs/fitting
 
-import ./column { ColumnState, Width, outranks }
+import ./column { ColumnState, Width, most_columns, outranks, widest }
 
 // Returns a width for each column, or none if it goes to the detail row.
 pub fn fit(columns: [ColumnState], room: Int) -> List<Width?> {
+  proved require columns.size <= most_columns, room >= 0
+
   claim result.size == columns.size
   claim every index, state in columns {
     (result[index] is not none) == stays(columns, index, room)
@@ -23,6 +25,8 @@ pub fn fit(columns: [ColumnState], room: Int) -> List<Width?> {
 
 // Returns, for each column, the total width that the more important ones want.
 fn room_taken_ahead(columns: [ColumnState]) -> List<Int> {
+  proved require columns.size <= most_columns
+
   claim result.size == columns.size
   claim every index in 0..columns.size { result[index] == wanted_ahead(columns, index) }
 
@@ -32,6 +36,7 @@ fn room_taken_ahead(columns: [ColumnState]) -> List<Int> {
   var taken = List.filled(columns.size, 0), total = 0
   for rank, index in by_importance {
     invariant total == by_importance[..rank].sum(other => wanted(columns, other))
+    invariant total <= rank * widest
     invariant every done in by_importance[..rank] { taken[done] == wanted_ahead(columns, done) }
 
     proof sorted_prefix_is_ahead(columns, by_importance, rank)
@@ -43,6 +48,8 @@ fn room_taken_ahead(columns: [ColumnState]) -> List<Int> {
 }
 
 fn fitted_width(state: ColumnState, taken: Int, room: Int) -> Width? {
+  proved require taken >= 0, room >= 0
+
   declared = state.declared
   if declared.always_shown { return state.wanted_width() }
 

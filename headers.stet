@@ -1,6 +1,6 @@
 // Works out the spans of grouped headers.
 
-import ./column { ColumnState, Side }
+import ./column { ColumnState, Side, most_columns }
 import ./layout { Placed }
 
 // A group's header, over neighboring columns of the table.
@@ -16,6 +16,7 @@ pub data Span {
 // Returns a row of spans for each level of grouping in the table, outermost first.
 pub fn header_rows(placed: [Placed], columns: [ColumnState]) -> List<List<Span>> {
   proved require every each in placed { each.index < columns.size }
+  proved require placed.size <= most_columns
 
   claim are_headers_of(result, placed, columns)
 

@@ -2,7 +2,7 @@
 
 part proofs/layout
 
-import ./column { ColumnState, Side, Width }
+import ./column { ColumnState, Side, Width, most_columns, widest }
 import ./fitting
 import ./headers { Span }
 import ./pinning
@@ -41,6 +41,9 @@ pub type Layout {
 }
   claim lie_side_by_side(@table) and @width == right_edge(@table)
   claim every placed in @table { placed.width >= 1 and @is_in_its_part(placed) }
+  claim every row in @header_rows {
+    every span in row { is_over_its_columns(span, @table) }
+  }
   claim @left_width >= 0
     and @right_width >= 0
     and @left_width + @right_width <= min(@viewport, @width)
@@ -61,15 +64,20 @@ pub fn Layout.view(self, scroll: Int) -> View {
 }
 
 internal fn arrange(columns: [ColumnState], options: Options, viewport: Width) -> Layout {
+  proved require columns.size <= most_columns
+
   widths = fitting.fit(columns, viewport + options.scroll_allowance)
   var placed = place(columns, widths)
   pinning.pin_within(edit placed, columns, viewport - options.min_scrolling_width)
+  header_rows = headers.header_rows(placed, columns)
+
   proof parts_follow_pins(placed)
+  proof spans_follow_columns(header_rows, placed, columns)
 
   Layout {
     viewport,
     detail: detail_row(columns, widths),
-    header_rows: headers.header_rows(placed, columns),
+    header_rows,
     width: placed.sum(each => each.width),
     left_width: pinned_width(placed, :left),
     right_width: pinned_width(placed, :right),
@@ -81,12 +89,14 @@ internal fn arrange(columns: [ColumnState], options: Options, viewport: Width) -
 // right, each in the order that they were declared.
 fn place(columns: [ColumnState], widths: [Width?]) -> List<Placed> {
   require widths.size == columns.size
+  proved require columns.size <= most_columns
 
   claim every index in 0..columns.size {
     result.count(each => each.index == index) == Int(widths[index] is not none)
   }
 
   claim every each in result { is_placed_from(each, columns, widths) }
+  claim result.size <= columns.size
   claim lie_side_by_side(result)
   claim are_in_order(result, columns)
 
@@ -94,6 +104,8 @@ fn place(columns: [ColumnState], widths: [Width?]) -> List<Placed> {
   pins = [some(Side.left), none, some(Side.right)]
   for part, pin in pins {
     invariant every each in placed { rank_of(each, columns).0 < part }
+    invariant placed.size <= columns.count(each => part_of(each.declared.pin) < part)
+    invariant 0 <= offset <= placed.size * widest
 
     for index, state in columns {
       invariant every other in 0..columns.size {
@@ -106,10 +118,17 @@ fn place(columns: [ColumnState], widths: [Width?]) -> List<Placed> {
       invariant lie_side_by_side(placed) and offset == right_edge(placed)
       invariant are_in_order(placed, columns)
 
+      // No column is placed twice, so the offset can't overflow.
+      invariant placed.size
+        <= columns.count(each => part_of(each.declared.pin) < part)
+          + columns[..index].count(each => part_of(each.declared.pin) == part)
+      invariant 0 <= offset <= placed.size * widest
+
       // So this column belongs after all that have been placed.
       invariant every each in placed { rank_of(each, columns) < (part, index) }
 
       if state.declared.pin == pin and widths[index] is some(width) {
+        proof earlier_parts_are_apart(columns, part, index)
         placed.push(Placed { id: state.declared.id, index, offset, width })
         offset += width
       }
@@ -148,6 +167,8 @@ fn detail_row(columns: [ColumnState], widths: [Width?]) -> List<Hidden> {
 }
 
 fn pinned_width(placed: [Placed], side: Side) -> Int {
+  proved require placed.size <= most_columns
+
   placed.sum(each => if each.pin == side { each.width } else { 0 })
 }
 
@@ -164,6 +185,16 @@ spec fn is_in_part(placed: Placed, left_end: Int, right_start: Int, width: Int) 
     none => left_end <= placed.offset and end <= right_start
     some(:right) => right_start <= placed.offset and end <= width
   }
+}
+
+// A span starts and ends with its columns, and is pinned as they are.
+pub spec fn is_over_its_columns(span: Span, placed: [Placed]) -> Bool {
+  end = span.first + span.count
+  span.first < end <= placed.size
+    and span.width >= 1
+    and span.offset == placed[span.first].offset
+    and span.offset + span.width == placed[end - 1].offset + placed[end - 1].width
+    and every at in span.first..end { placed[at].pin == span.pin }
 }
 
 pub spec fn part_of(pin: Side?) -> Int {

@@ -4,7 +4,7 @@ part proofs/scrolling
 
 import ./column { Side }
 import ./headers { Span }
-import ./layout { Layout, Placed, lie_side_by_side, right_edge }
+import ./layout { Layout, Placed, is_over_its_columns, lie_side_by_side, right_edge }
 
 // Where a column or a span is on screen, measured from the viewport's left edge.
 pub data Frame {
@@ -37,21 +37,35 @@ pub fn view_at(layout: Layout, requested: Int) -> View {
   columns = layout.table.filter_map(column => visible_column(layout, scroll, column))
   proof columns_fill_the_screen(layout, scroll, layout.table.size)
 
-  header_rows = layout.header_rows.map(row => row.filter_map(span => {
-    frame = try frame_of(layout, scroll, span.pin, span.offset, span.width)
-    VisibleSpan { span, frame }
-  }))
-
+  header_rows = layout.header_rows.map(row => visible_spans(layout, scroll, row))
   View { scroll, columns, header_rows }
 }
 
 fn visible_column(layout: Layout, scroll: Int, column: Placed) -> VisibleColumn? {
+  require scroll >= 0, 0 <= column.offset <= layout.width - column.width
+
   frame = try frame_of(layout, scroll, column.pin, column.offset, column.width)
   VisibleColumn { column, frame }
 }
 
+fn visible_spans(layout: Layout, scroll: Int, row: [Span]) -> List<VisibleSpan> {
+  proved require scroll >= 0, every span in row { is_over_its_columns(span, layout.table) }
+
+  prove every span in row { 0 <= span.offset < span.offset + span.width <= layout.width } by {
+    prove layout.is_in_its_part(layout.table[span.first])
+    prove layout.is_in_its_part(layout.table[span.first + span.count - 1])
+  }
+
+  row.filter_map(span => {
+    frame = try frame_of(layout, scroll, span.pin, span.offset, span.width)
+    VisibleSpan { span, frame }
+  })
+}
+
 // Returns none if that stretch of the table is out of sight.
 fn frame_of(layout: Layout, scroll: Int, pin: Side?, offset: Int, width: Int) -> Frame? {
+  require scroll >= 0, offset >= 0, 0 <= width <= layout.width - offset
+
   x = offset - match pin {
     some(:left) => 0
     some(:right) => layout.max_scroll()

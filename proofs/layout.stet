@@ -13,3 +13,36 @@ proof fn parts_follow_pins(placed: [Placed]) {
 
   if placed.size > 0 { parts_follow_pins(placed[..placed.size - 1]) }
 }
+
+proof fn earlier_parts_are_apart(columns: [ColumnState], part: Int, index: Int) {
+  require 0 <= index < columns.size, part_of(columns[index].declared.pin) == part
+
+  claim columns.count(each => part_of(each.declared.pin) < part)
+      + columns[..index].count(each => part_of(each.declared.pin) == part)
+    < columns.size
+
+  prove columns[..index].count(each => part_of(each.declared.pin) == part)
+    < columns.count(each => part_of(each.declared.pin) == part)
+}
+
+proof fn spans_follow_columns(rows: [List<Span>], placed: [Placed], columns: [ColumnState]) {
+  require lie_side_by_side(placed), headers.are_headers_of(rows, placed, columns)
+  require every each in placed { each.width >= 1 }
+
+  claim every row in rows {
+    every span in row { is_over_its_columns(span, placed) }
+  } by {
+    widths_add_up(placed, span.first, span.first + span.count)
+  }
+}
+
+// The widths of a run of columns add up to the distance from its left edge to its right.
+proof fn widths_add_up(placed: [Placed], first: Int, end: Int) {
+  require lie_side_by_side(placed), 0 <= first < end <= placed.size
+  decreases end
+
+  claim placed[first].offset + placed[first..end].sum(each => each.width)
+    == right_edge(placed[..end])
+
+  if end > first + 1 { widths_add_up(placed, first, end - 1) }
+}
