@@ -29,9 +29,6 @@ pub data Column {
 
 pub fn Column.has_valid_limits(self) -> Bool { 1 <= @min_width <= @max_width }
 
-// Returns the allowed width that's closest to the given one.
-pub fn Column.limited(self, width: Int) -> Width { width.clamp(@min_width, @max_width) }
-
 pub data ColumnState {
   declared: Column,
   content_width: Width = 0,  // What its typical cells need.
@@ -43,6 +40,11 @@ pub data ColumnState {
     } else {
       true
     })
+
+// Returns the width within the column's limits that's closest to the given one.
+pub fn ColumnState.limited(self, width: Int) -> Width {
+  width.clamp(@declared.min_width, @declared.max_width)
+}
 
 // Returns the width that the column has when there's room for it.
 pub fn ColumnState.wanted_width(self) -> Width {
@@ -57,7 +59,7 @@ pub fn ColumnState.wanted_width(self) -> Width {
         or result <= @declared.header_width)
   }
 
-  @manual_width else @declared.limited(max(@content_width, @declared.header_width))
+  @manual_width else @limited(max(@content_width, @declared.header_width))
 }
 
 // Whether a width respects both the column's limits and any width that was set by hand.

@@ -123,7 +123,7 @@ pub fn Grid.resize(edit self, id: Str, width: Int) fails UnknownColumn {
   }
 
   index = @index_of(id)
-  @columns[index].manual_width = @columns[index].declared.limited(width)
+  @columns[index].manual_width = @columns[index].limited(width)
 }
 
 // Forgets a width that was set by hand, so that the column fits its content again.

@@ -57,7 +57,7 @@ fn fitted_width(state: ColumnState, taken: Int, room: Int) -> Width? {
   // while it's being dragged. The most important column stays so that there's a row to open.
   is_most_important = taken == 0
   if room - taken < declared.min_width and not is_most_important { return none }
-  state.manual_width else declared.limited(min(state.wanted_width(), room - taken))
+  state.manual_width else state.limited(min(state.wanted_width(), room - taken))
 }
 
 // Whether the column at `index` is in the table when there's that much room.
