@@ -57,8 +57,12 @@ pub fn Layout.max_scroll(self) -> Int { max(@width - @viewport, 0) }
 // Returns what's in sight at a scroll position. One past either end, which a touch screen or a
 // resize can leave behind, counts as that end.
 pub fn Layout.view(self, scroll: Int) -> View {
-  // The claims on view_at say what's drawn at that position.
   claim result.scroll == max(min(scroll, @width - @viewport), 0)
+  claim every seen in result.columns {
+    @table.has(seen.column) and scrolling.is_framed(seen, self, result.scroll)
+  }
+
+  claim scrolling.fill(result.columns, min(@viewport, @width))
 
   scrolling.view_at(self, scroll)
 }

@@ -80,7 +80,7 @@ fn frame_of(layout: Layout, scroll: Int, pin: Side?, offset: Int, width: Int) ->
 
 // A pinned column is wholly in sight wherever the table is scrolled to, and the others move with
 // it.
-spec fn is_framed(seen: VisibleColumn, layout: Layout, scroll: Int) -> Bool {
+pub spec fn is_framed(seen: VisibleColumn, layout: Layout, scroll: Int) -> Bool {
   Frame { x, start, end } = seen.frame
   column = seen.column
   is_whole = start == x and end == x + column.width
