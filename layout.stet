@@ -63,6 +63,7 @@ pub fn Layout.view(self, scroll: Int) -> View {
   }
 
   claim scrolling.fill(result.columns, min(@viewport, @width))
+  claim scrolling.headers_follow_columns(result, self)
 
   scrolling.view_at(self, scroll)
 }

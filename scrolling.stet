@@ -33,11 +33,19 @@ pub fn view_at(layout: Layout, requested: Int) -> View {
   claim drawn_width(result.columns, pinned: false)
     == min(layout.viewport, layout.width) - layout.left_width - layout.right_width
 
+  claim headers_follow_columns(result, layout)
+
   scroll = requested.clamp(0, layout.max_scroll())
   columns = layout.table.filter_map(column => visible_column(layout, scroll, column))
   proof columns_fill_the_screen(layout, scroll, layout.table.size)
 
   header_rows = layout.header_rows.map(row => visible_spans(layout, scroll, row))
+  prove every depth, row in layout.header_rows {
+    are_over_their_columns(header_rows[depth], row, columns, min(layout.viewport, layout.width))
+  } by {
+    spans_stay_over_columns(layout, scroll, row, header_rows[depth], columns)
+  }
+
   View { scroll, columns, header_rows }
 }
 
@@ -49,9 +57,14 @@ fn visible_column(layout: Layout, scroll: Int, column: Placed) -> VisibleColumn?
 }
 
 fn visible_spans(layout: Layout, scroll: Int, row: [Span]) -> List<VisibleSpan> {
-  proved require scroll >= 0, every span in row { is_over_its_columns(span, layout.table) }
+  proved require 0 <= scroll <= max(layout.width - layout.viewport, 0)
+  proved require every span in row { is_over_its_columns(span, layout.table) }
 
-  prove every span in row { 0 <= span.offset < span.offset + span.width <= layout.width } by {
+  claim are_in_sight(result, row, layout, scroll)
+
+  prove every span in row {
+    0 <= span.offset < span.offset + span.width <= layout.width and lies_in_its_part(span, layout)
+  } by {
     prove layout.is_in_its_part(layout.table[span.first])
     prove layout.is_in_its_part(layout.table[span.first + span.count - 1])
   }
@@ -90,6 +103,52 @@ pub spec fn is_framed(seen: VisibleColumn, layout: Layout, scroll: Int) -> Bool 
       is_whole and min(layout.viewport, layout.width) - x == layout.width - column.offset
     none => x == column.offset - scroll
   }
+}
+
+// Each row of headers is drawn over the columns that it belongs to.
+pub spec fn headers_follow_columns(view: View, layout: Layout) -> Bool {
+  view.header_rows.size == layout.header_rows.size and every depth, row in layout.header_rows {
+    are_over_their_columns(
+      view.header_rows[depth],
+      row,
+      view.columns,
+      min(layout.viewport, layout.width),
+    )
+  }
+}
+
+// Every column in sight has its span over it, and no span is over another's column or past `end`.
+spec fn are_over_their_columns(
+  spans: [VisibleSpan],
+  row: [Span],
+  columns: [VisibleColumn],
+  end: Int,
+) -> Bool {
+  every span in row {
+    every below in columns {
+      if is_under(below.column, span) { spans.any(seen => seen.span == span) }
+    }
+  }
+    and every seen in spans {
+      row.has(seen.span)
+        and 0 <= seen.frame.start < seen.frame.end <= end
+        and every below in columns { lines_up(seen, below) }
+    }
+}
+
+// A span moves with a column of its own and covers what's in sight of it, and keeps off any other.
+spec fn lines_up(seen: VisibleSpan, below: VisibleColumn) -> Bool {
+  if is_under(below.column, seen.span) {
+    seen.frame.x - seen.span.offset == below.frame.x - below.column.offset
+      and seen.frame.start <= below.frame.start
+      and below.frame.end <= seen.frame.end
+  } else {
+    below.frame.end <= seen.frame.start or seen.frame.end <= below.frame.start
+  }
+}
+
+spec fn is_under(column: Placed, span: Span) -> Bool {
+  span.offset <= column.offset < span.offset + span.width
 }
 
 // What's in sight of the columns runs from 0 to `end`, with no gap or overlap.
