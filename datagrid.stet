@@ -212,6 +212,19 @@ pub fn Grid.layout(self, viewport: Width) -> Layout {
       and every placed in result.table { placed.width == @columns[placed.index].wanted_width() }
   }
 
+  // The table only scrolls past its allowance if its least important column can't give way: it's
+  // always shown, or its width was set by hand, or it's alone and at its minimum.
+  claim if result.width > room {
+    every last in result.table {
+      if not result.table.any(other => fitting.is_ahead(@columns, last.index, other.index)) {
+        state = @columns[last.index]
+        state.declared.always_shown
+          or state.manual_width is not none
+          or result.width == state.declared.min_width
+      }
+    }
+  }
+
   claim result.table.is_empty() == @columns.is_empty()
 
   claim layout.are_in_order(result.table, @columns)
@@ -256,6 +269,15 @@ pub fn Grid.layout(self, viewport: Width) -> Layout {
     }
   } by {
     fitting.more_important_columns_stay(@columns, a, b, room)
+  }
+
+  prove every last in 0..@columns.size {
+    if fitting.is_last_to_stay(@columns, last, room) {
+      fitting.total_width(@columns, room)
+        == fitting.wanted_ahead(@columns, last) + fitting.width_in(@columns, last, room)
+    }
+  } by {
+    fitting.only_the_last_is_squeezed(@columns, last, room)
   }
 
   proof fitting.some_column_stays(@columns, room)

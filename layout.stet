@@ -71,6 +71,8 @@ pub fn Layout.view(self, scroll: Int) -> View {
 internal fn arrange(columns: [ColumnState], options: Options, viewport: Width) -> Layout {
   proved require columns.size <= most_columns
 
+  claim result.width == fitting.total_width(columns, viewport + options.scroll_allowance)
+
   widths = fitting.fit(columns, viewport + options.scroll_allowance)
   var placed = place(columns, widths)
   pinning.pin_within(edit placed, columns, viewport - options.min_scrolling_width)
@@ -102,6 +104,7 @@ fn place(columns: [ColumnState], widths: [Width?]) -> List<Placed> {
 
   claim every each in result { is_placed_from(each, columns, widths) }
   claim result.size <= columns.size
+  claim right_edge(result) == range_list(0, columns.size).sum(index => width_at(widths, index))
   claim lie_side_by_side(result)
   claim are_in_order(result, columns)
 
@@ -109,6 +112,7 @@ fn place(columns: [ColumnState], widths: [Width?]) -> List<Placed> {
   pins = [some(Side.left), none, some(Side.right)]
   for part, pin in pins {
     invariant every each in placed { rank_of(each, columns).0 < part }
+    invariant offset == width_before(columns, widths, part, 0)
     invariant placed.size <= columns.count(each => part_of(each.declared.pin) < part)
     invariant 0 <= offset <= placed.size * widest
 
@@ -121,6 +125,7 @@ fn place(columns: [ColumnState], widths: [Width?]) -> List<Placed> {
       }
 
       invariant lie_side_by_side(placed) and offset == right_edge(placed)
+      invariant offset == width_before(columns, widths, part, index)
       invariant are_in_order(placed, columns)
 
       // No column is placed twice, so the offset can't overflow.
@@ -132,6 +137,7 @@ fn place(columns: [ColumnState], widths: [Width?]) -> List<Placed> {
       // So this column belongs after all that have been placed.
       invariant every each in placed { rank_of(each, columns) < (part, index) }
 
+      proof one_more_width(columns, widths, part, index)
       if state.declared.pin == pin and widths[index] is some(width) {
         proof earlier_parts_are_apart(columns, part, index)
         placed.push(Placed { id: state.declared.id, index, offset, width })

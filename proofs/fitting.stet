@@ -13,9 +13,11 @@ proof fn sorted_prefix_is_ahead(columns: [ColumnState], order: [Int], rank: Int)
   prove order[rank..].sum(other => wanted_if_ahead(columns, other, index)) == 0
 }
 
-// If a column stays, so does every more important one.
+// If a column stays, so does every more important one, at the width that it wants.
 pub proof fn more_important_columns_stay(columns: [ColumnState], a: Int, b: Int, room: Int) {
-  claim if is_ahead(columns, a, b) and stays(columns, b, room) { stays(columns, a, room) }
+  claim if is_ahead(columns, a, b) and stays(columns, b, room) {
+    stays(columns, a, room) and width_in(columns, a, room) == wanted(columns, a)
+  }
 
   if is_ahead(columns, a, b) {
     indexes = range_list(0, columns.size)
@@ -63,4 +65,40 @@ spec fn most_important(columns: [ColumnState], count: Int) -> Int {
   if count <= 1 { return 0 }
   best = most_important(columns, count - 1)
   if is_ahead(columns, count - 1, best) { count - 1 } else { best }
+}
+
+spec fn shown_width(columns: [ColumnState], index: Int, room: Int) -> Int {
+  if stays(columns, index, room) { width_in(columns, index, room) } else { 0 }
+}
+
+pub spec fn total_width(columns: [ColumnState], room: Int) -> Int {
+  range_list(0, columns.size).sum(index => shown_width(columns, index, room))
+}
+
+pub spec fn is_last_to_stay(columns: [ColumnState], last: Int, room: Int) -> Bool {
+  stays(columns, last, room) and every other in 0..columns.size {
+    not (is_ahead(columns, last, other) and stays(columns, other, room))
+  }
+}
+
+// Of the columns that stay, all but the least important have the width that they want.
+pub proof fn only_the_last_is_squeezed(columns: [ColumnState], last: Int, room: Int) {
+  claim if is_last_to_stay(columns, last, room) {
+    total_width(columns, room) == wanted_ahead(columns, last) + width_in(columns, last, room)
+  }
+
+  if is_last_to_stay(columns, last, room) {
+    prove every other in 0..columns.size {
+      other == last or shown_width(columns, other, room) == wanted_if_ahead(columns, other, last)
+    } by {
+      more_important_columns_stay(columns, other, last, room)
+    }
+
+    sum_differs_at(
+      range_list(0, columns.size),
+      last,
+      other => wanted_if_ahead(columns, other, last),
+      other => shown_width(columns, other, room),
+    )
+  }
 }
