@@ -66,6 +66,13 @@ pub fn Grid.new(columns: [Column], options: Options = Options {}) -> Grid fails 
     == (columns.all_distinct(declared => declared.id)
       and every declared in columns { 1 <= declared.min_width <= declared.max_width })
 
+  claim if fails :duplicate_id(id) { columns.count(declared => declared.id == id) > 1 }
+  claim if fails :invalid_limits(id) {
+    any declared in columns {
+      declared.id == id and not (1 <= declared.min_width <= declared.max_width)
+    }
+  }
+
   claim if succeeds {
     result.options == options
       and result.columns.size == columns.size
@@ -90,6 +97,7 @@ pub fn Grid.new(columns: [Column], options: Options = Options {}) -> Grid fails 
 // samples. Outliers are ignored, and so are empty cells, which have a width of 0.
 pub fn Grid.set_samples(edit self, id: Str, cells: [Width]) fails UnknownColumn {
   claim succeeds == (old self).has_column(id)
+  claim if fails UnknownColumn { id: unknown } { unknown == id }
   claim @is_unchanged_from(old self, except: id)
   claim every index, before in old @columns {
     if before.declared.id == id {
@@ -107,6 +115,7 @@ pub fn Grid.set_samples(edit self, id: Str, cells: [Width]) fails UnknownColumn 
 // the width stops at the nearest limit. The column keeps it until the next resize or reset_width.
 pub fn Grid.resize(edit self, id: Str, width: Int) fails UnknownColumn {
   claim succeeds == (old self).has_column(id)
+  claim if fails UnknownColumn { id: unknown } { unknown == id }
   claim @is_unchanged_from(old self, except: id)
   claim every index, before in old @columns {
     if before.declared.id == id {
@@ -129,6 +138,7 @@ pub fn Grid.resize(edit self, id: Str, width: Int) fails UnknownColumn {
 // Forgets a width that was set by hand, so that the column fits its content again.
 pub fn Grid.reset_width(edit self, id: Str) fails UnknownColumn {
   claim succeeds == (old self).has_column(id)
+  claim if fails UnknownColumn { id: unknown } { unknown == id }
   claim @is_unchanged_from(old self, except: id)
   claim every index, before in old @columns {
     if before.declared.id == id {
@@ -143,6 +153,7 @@ pub fn Grid.reset_width(edit self, id: Str) fails UnknownColumn {
 // Returns the width that was set by hand, if any. To restore it in a later session, call resize.
 pub fn Grid.manual_width(self, id: Str) -> Width? fails UnknownColumn {
   claim succeeds == @has_column(id)
+  claim if fails UnknownColumn { id: unknown } { unknown == id }
   claim if succeeds {
     every state in @columns {
       if state.declared.id == id { result == state.manual_width }
@@ -155,6 +166,7 @@ pub fn Grid.manual_width(self, id: Str) -> Width? fails UnknownColumn {
 // Pins a column to a side, or with none, returns it to its place among the unpinned columns.
 pub fn Grid.set_pin(edit self, id: Str, side: Side?) fails UnknownColumn {
   claim succeeds == (old self).has_column(id)
+  claim if fails UnknownColumn { id: unknown } { unknown == id }
   claim @is_unchanged_from(old self, except: id)
   claim every index, before in old @columns {
     if before.declared.id == id {

@@ -30,3 +30,8 @@ test "limits have to allow a width that can be seen" {
   expect "{InvalidColumn.invalid_limits("a")}"
     == `column "a" needs a min_width from 1 to its max_width`
 }
+
+test "a failure names the column at fault, wherever it is" {
+  expect Grid([Column { id: "a" }, Column { id: "b" }, Column { id: "b" }]) fails :duplicate_id("b")
+  expect Grid([Column { id: "a" }, Column { id: "b", max_width: 24 }]) fails :invalid_limits("b")
+}
