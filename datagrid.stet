@@ -264,8 +264,12 @@ pub fn Grid.layout(self, viewport: Width) -> Layout {
   claim viewport - pinned >= min(@options.min_scrolling_width, viewport)
   claim result.scrolling_width() == viewport - pinned
 
-  // So they do on screen, wherever the table is scrolled to. The scrolling columns are drawn over
-  // at least that much of it, unless they're narrower than that all together.
+  // Less than the minimum is between them only if the whole table fits, so nothing has to scroll.
+  claim result.width - pinned >= min(@options.min_scrolling_width, viewport)
+    or result.width <= viewport
+
+  // They leave it on screen too, wherever the table is scrolled to. The scrolling columns are drawn
+  // over at least that much of it, unless they're narrower than that all together.
   claim every scroll: Int {
     if result.view(scroll) returns view {
       minimum = min(@options.min_scrolling_width, viewport)

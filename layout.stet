@@ -48,7 +48,8 @@ pub type Layout {
     and @right_width >= 0
     and @left_width + @right_width <= min(@viewport, @width)
 
-// Returns how much of the viewport is left between the pinned columns.
+// Returns how much of the viewport the pinned columns leave. If the table is narrower than the
+// viewport, that includes the spare room past its right edge.
 pub fn Layout.scrolling_width(self) -> Int { @viewport - @left_width - @right_width }
 
 // Returns the scroll position at which the table's right edge is in sight.

@@ -59,3 +59,10 @@ test "a column can be pinned and unpinned, and keeps its width" {
   expect pins(grid.layout(500)) == "a b c"
   expect grid.set_pin("d", :left) fails UnknownColumn { id: "d" }
 }
+
+test "a table that doesn't fill the viewport leaves the spare room past its right pins" {
+  layout = Grid([fixed("a", :left), Column { id: "m" }, fixed("z", :right)]).layout(1000)
+  expect pins(layout) == "<a m z>"
+  expect layout.view(0).columns.map(seen => seen.frame.x) == [0, 100, 140]
+  expect layout.scrolling_width() == 800 and layout.max_scroll() == 0
+}
