@@ -15,6 +15,7 @@ test "a cell is an outlier once it's more than half as wide again as the rest" {
 test "wide cells are typical once they're more than a tenth" {
   expect typical_width(repeated(10, 400) + repeated(90, 50)) == 50
   expect typical_width(repeated(11, 400) + repeated(89, 50)) == 400
+  expect typical_width(repeated(2, 5000) + repeated(8, 100)) == 5000
 }
 
 test "a column that's mostly empty fits the cells that aren't" {

@@ -79,3 +79,10 @@ test "a column comes back from the detail row at the width set by hand" {
   expect hidden(grid.layout(200)) == "low"
   expect widths(grid.layout(240)) == "mid:100 low:170 top:100"
 }
+
+test "a column that was widened by hand stays while its minimum fits, and the table scrolls" {
+  var grid = Grid([Column { id: "name", header_width: 200 }, Column { id: "note" }])
+  grid.resize("note", 900)
+  expect widths(grid.layout(375)) == "name:200 note:900" and grid.layout(375).max_scroll() == 725
+  expect hidden(grid.layout(239)) == "note"
+}

@@ -66,3 +66,11 @@ test "a table that doesn't fill the viewport leaves the spare room past its righ
   expect layout.view(0).columns.map(seen => seen.frame.x) == [0, 100, 140]
   expect layout.scrolling_width() == 800 and layout.max_scroll() == 0
 }
+
+test "a column that's dragged out of its pin can scroll out of sight" {
+  var grid = Grid([Column { ..fixed("m"), header_width: 900 }, fixed("z", :right)])
+  grid.resize("z", 255)
+  expect grid.layout(375).view(0).columns.map(seen => seen.column.id) == ["m", "z"]
+  grid.resize("z", 256)
+  expect grid.layout(375).view(0).columns.map(seen => seen.column.id) == ["m"]
+}
