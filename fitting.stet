@@ -5,7 +5,7 @@
 
 part proofs/fitting
 
-import ./column { ColumnState, Width, most_columns, outranks, widest }
+import ./column { ColumnState, Width, most_columns, outranks }
 
 // Returns a width for each column, or none if it goes to the detail row.
 pub fn fit(columns: [ColumnState], room: Int) -> List<Width?> {
@@ -36,7 +36,6 @@ fn room_taken_ahead(columns: [ColumnState]) -> List<Int> {
   var taken = List.filled(columns.size, 0), total = 0
   for rank, index in by_importance {
     invariant total == by_importance[..rank].sum(other => wanted(columns, other))
-    invariant total <= rank * widest
     invariant every done in by_importance[..rank] { taken[done] == wanted_ahead(columns, done) }
 
     proof sorted_prefix_is_ahead(columns, by_importance, rank)

@@ -140,7 +140,7 @@ fn place(columns: [ColumnState], widths: [Width?]) -> List<Placed> {
 
       proof one_more_width(columns, widths, part, index)
       if state.declared.pin == pin and widths[index] is some(width) {
-        proof earlier_parts_are_apart(columns, part, index)
+        proof not_all_are_placed(columns, part, index)
         placed.push(Placed { id: state.declared.id, index, offset, width })
         offset += width
       }

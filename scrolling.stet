@@ -64,9 +64,6 @@ fn visible_spans(layout: Layout, scroll: Int, row: [Span]) -> List<VisibleSpan> 
 
   prove every span in row {
     0 <= span.offset < span.offset + span.width <= layout.width and lies_in_its_part(span, layout)
-  } by {
-    prove layout.is_in_its_part(layout.table[span.first])
-    prove layout.is_in_its_part(layout.table[span.first + span.count - 1])
   }
 
   row.filter_map(span => {

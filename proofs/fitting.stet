@@ -88,6 +88,7 @@ pub proof fn only_the_last_is_squeezed(columns: [ColumnState], last: Int, room: 
   }
 
   if is_last_to_stay(columns, last, room) {
+    // Those ahead of it stay at their full width, and those behind it have left.
     prove every other in 0..columns.size {
       other == last or shown_width(columns, other, room) == wanted_if_ahead(columns, other, last)
     } by {

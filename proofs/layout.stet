@@ -14,15 +14,13 @@ proof fn parts_follow_pins(placed: [Placed]) {
   if placed.size > 0 { parts_follow_pins(placed[..placed.size - 1]) }
 }
 
-proof fn earlier_parts_are_apart(columns: [ColumnState], part: Int, index: Int) {
+// While the column at `index` is still to be placed, fewer than all of them have been.
+proof fn not_all_are_placed(columns: [ColumnState], part: Int, index: Int) {
   require 0 <= index < columns.size, part_of(columns[index].declared.pin) == part
 
   claim columns.count(each => part_of(each.declared.pin) < part)
       + columns[..index].count(each => part_of(each.declared.pin) == part)
     < columns.size
-
-  prove columns[..index].count(each => part_of(each.declared.pin) == part)
-    < columns.count(each => part_of(each.declared.pin) == part)
 }
 
 proof fn spans_follow_columns(rows: [List<Span>], placed: [Placed], columns: [ColumnState]) {

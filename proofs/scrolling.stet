@@ -95,6 +95,7 @@ proof fn no_column_straddles(layout: Layout, span: Span) {
   require is_over_its_columns(span, layout.table)
 
   claim every at, column in layout.table { is_in_or_out(column, span) } by {
+    // The column may be on either side of the span's first column, and of its last.
     columns_are_apart(layout.table, at, span.first)
     columns_are_apart(layout.table, span.first, at)
     columns_are_apart(layout.table, at, span.first + span.count - 1)
