@@ -71,7 +71,8 @@ A call with an id that wasn't declared fails with `UnknownColumn`, and changes n
 - **Shrinking.** The least important column narrows to its minimum and then moves to the detail row,
   and then the next one does. The most important column always stays.
 - **Dragging.** A width set by hand is never squeezed. Widening a column can push less important
-  ones out, and after that the table scrolls.
+  ones out, and after that the table scrolls. The column itself stays as long as its `min_width`
+  fits, so the table scrolls in a narrower window too, whatever the `scroll_allowance`.
 - **Pins.** When pinned columns would leave too little to scroll in, the innermost ones scroll with
   the rest until there's room again. Their order doesn't change.
 
@@ -79,8 +80,9 @@ With 16,384 columns, a layout takes about 3 ms and a view about 0.1 ms.
 
 ## What's proved
 
-These hold for every grid, viewport and scroll position. They're about calls that return: indexes,
-sums and the range of a width that you pass in are checked at run time.
+These hold for every grid, viewport and scroll position. No call panics, as long as Stet's standard
+library works as documented. Two things that you pass in are checked at run time: that a width or a
+viewport is from 0 to 2^32 - 1, and that there are at most 2^31 columns.
 
 **Calls**
 - `set_samples`, `resize`, `reset_width` and `set_pin` each make their one change to the column that
@@ -88,6 +90,7 @@ sums and the range of a width that you pass in are checked at run time.
 - `manual_width` returns that column's width. Only resizing or resetting that column changes it.
 - Those five fail just when the id wasn't declared, and then change nothing. `Grid` fails just on a
   repeated id or impossible limits, and otherwise starts with no samples and no widths set by hand.
+- A failure holds the id at fault, and the right reason.
 - A column's content is as wide as the widest of its latest cells that isn't an outlier. That leaves
   at most a tenth of the filled cells wider, rounded up. However huge a tenth of them are, it's at
   most 1.5 times the widest of the others.
@@ -99,6 +102,8 @@ sums and the range of a width that you pass in are checked at run time.
   table, and the `always_shown` count as the most important.
 - Nothing is hidden or squeezed while there's room for it all, and if there are any columns, at
   least one is in the table.
+- The table only scrolls past its allowance if its least important column is `always_shown`, has a
+  width that was set by hand, or is alone and at its minimum.
 - Resizing a column never moves that column into the detail row or out of it.
 - A column in the table is within its limits, and has exactly the width that was set by hand, if
   any. Otherwise it has what its content and header need, as far as its limits allow. Unless it's
@@ -108,6 +113,8 @@ sums and the range of a width that you pass in are checked at run time.
 - Pinned columns leave the scrolling part its minimum width, or the whole viewport if that's less.
   A column is only pinned to the side that it asked for, and only refused if it doesn't fit or a
   column further out was refused.
+- Less than that minimum is between the pinned columns only if the whole table fits the viewport.
+  The rest of the room is then past the table's right edge.
 - At every level of grouping, each run of neighbors with the same pin and the same groups down to
   that level has one span, with their label, offset and width. There are no other spans.
 
@@ -117,11 +124,13 @@ sums and the range of a width that you pass in are checked at run time.
   stops at either end.
 - What's drawn of the pinned columns leaves the scrolling part its minimum, or the whole viewport if
   that's less. The scrolling columns cover at least that much, unless together they're narrower.
+- Each column in sight has its groups' spans over it, and they move with it. No span is drawn over
+  a column that isn't its own, or outside the viewport or the table.
 
 ## What's only tested
 
-- Which spans are in a view, and where. Random views are compared with a screen that's painted pixel
-  by pixel.
-- Which side gets a pin when there's room for only one, and that the table only scrolls for the
-  reasons above. Random sessions are compared with a plain model.
-- Which id and reason a failure gives, its message, and the demo, by examples.
+- That a view lists each span once, from left to right. Random views are compared with a screen
+  that's painted pixel by pixel.
+- Which side gets a pin when there's room for only one. Random sessions are compared with a plain
+  model.
+- A failure's message, and the demo, by examples.
