@@ -1,27 +1,7 @@
 # Notes
 
 ## Open questions
-- **Should a column that was widened by hand leave when that width no longer fits?** Today it stays
-  while its `min_width` fits, so that it can't vanish during a drag. So the least important column,
-  dragged to 900 beside one of 200, makes a phone of 375 scroll by 725. To move it to the detail row
-  there, the grid would have to be told when a drag ends, or at what viewport it was made.
-- **Should a drag stop before it costs a column its pin?** Today it doesn't. At a viewport of 375, a
-  pinned column that's dragged from 255 to 256 starts to scroll, and may jump out of sight. To stop
-  the drag there, `resize` would need the viewport.
-- **Should right pins sit at the viewport's edge when the table is narrower?** Today they're at the
-  table's edge, so the room that they leave is partly past them. With one scrolling column of 40,
-  just 40 is between the pins, though the minimum is 120. Nothing is out of sight then. At the
-  viewport's edge, the minimum would always be between them, but rows would have a gap.
-- **Should a small sample have more outliers than a tenth?** Today two cells of 5,000 among eight of
-  100 make the column 5,000 wide, short of a `max_width`. A larger share would cut off more cells.
-- **When does a table scroll, and when does it hide columns?** SPEC.md asks for both. Columns leave
-  once their minimum doesn't fit in the viewport and `scroll_allowance`, unless `always_shown`.
-- **What gives way when pinned columns are too wide?** They can't all be narrowed or hidden, so they
-  scroll with the rest until there's room again. A viewport that's narrower than the scrolling
-  part's minimum has nothing pinned. No column is squeezed to keep its pin, even if it could be.
-- **Does a width set by hand keep its column in the table?** No. The column can still move to the
-  detail row, and it comes back at that width.
-- **May a width set by hand break the column's limits?** No. It stops at the nearest one.
+None.
 
 ## Rules that must always hold
 1. Every column is in either the table or the detail row, never both.
@@ -31,10 +11,30 @@
 5. A column is never hidden while a less important one is shown, and the one that I'm dragging
    never moves to the detail row. Columns that are `always_shown` count as the most important.
 6. Columns stay within their limits, and lie side by side with no gap or overlap.
-7. A few huge cells don't stretch a column, and typical cells fit in it.
+7. A few huge cells don't stretch a column, and typical cells fit in it. That's its natural width,
+   before it's squeezed, flexed or dragged.
+8. While a flexible column in the table is below its maximum, the table leaves none of the viewport
+   empty. No column is stretched past its natural width by flexing in a table that scrolls.
+9. As long as the same columns are in the table, widening the window never makes one of them
+   narrower, even by a pixel.
 
 ## Other rules that a user would notice
-- Columns aren't stretched to fill spare room.
+- Columns leave once their minimum doesn't fit in the viewport and `scroll_allowance`, except for
+  those that are `always_shown`, and the most important one.
+- A width set by hand stops at the column's limits. It doesn't keep the column in the table, and the
+  column comes back from the detail row at that width.
+- A column that was widened by hand stays while its minimum fits. So the least important column,
+  dragged to 900 beside one of 200, makes a phone of 375 scroll by 725.
+- Pins that are too wide scroll with the rest. No column is squeezed or gives way to keep its pin,
+  and a viewport that's narrower than the scrolling part's minimum has nothing pinned.
+- A drag may cost a column its pin. So may filling, but the whole table is in sight then.
+- Right pins sit at the table's edge when it's narrower than the viewport.
+- Only flexible columns are stretched to fill spare room.
+- When a wider window brings a column back, flexible ones may get narrower to make room for it.
+- A layout takes about as long at the largest viewport as on a monitor, and one of 16,384 flexible
+  columns is quick enough to follow a window as it's resized.
+- Outliers stay within the widest tenth, even of a small sample. So two cells of 5,000 among eight
+  of 100 make the column 5,000 wide, short of a `max_width`.
 - A column with no samples is as wide as its header, or its minimum. New samples replace the old.
 - Empty cells don't count as samples. With fewer than three others, none is an outlier, and from
   three on, the widest tenth is rounded up.
