@@ -6,6 +6,8 @@ pub const widest = 0xffff_ffff
 // Any more of the widest columns would add up to more than an Int holds.
 pub const most_columns = 1 << 31
 
+pub const largest_share = 1000
+
 // A whole number of pixels, or of any other unit that's used throughout.
 pub type Width = Int where 0 <= it <= widest
 
@@ -25,9 +27,14 @@ pub data Column {
   pin: Side? = none,
   // The labels of the headers above its own, outermost first, as in ["2026", "Q1"].
   groups: List<Text> = [],
+  // From 0 to 1,000. Above 0, the column is flexible: it takes that share of any spare room, and
+  // gives way when there's too little.
+  share: Int = 0,
 }
 
 pub fn Column.has_valid_limits(self) -> Bool { 1 <= @min_width <= @max_width }
+
+pub fn Column.has_valid_share(self) -> Bool { 0 <= @share <= largest_share }
 
 pub data ColumnState {
   declared: Column,
@@ -35,6 +42,7 @@ pub data ColumnState {
   manual_width: Width? = none,
 }
   where declared.has_valid_limits()
+    and declared.has_valid_share()
     and (if manual_width is some(width) {
       declared.min_width <= width <= declared.max_width
     } else {

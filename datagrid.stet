@@ -5,7 +5,7 @@ pub module
 
 must not panic
 
-import ./column { ColumnState, most_columns }
+import ./column { ColumnState, largest_share, most_columns }
 import ./content
 import ./fitting
 import ./headers
@@ -27,13 +27,14 @@ pub type VisibleSpan = scrolling.VisibleSpan
 pub type Frame = scrolling.Frame
 
 // Each case holds the id of the column at fault.
-pub type InvalidColumn = duplicate_id(Text) | invalid_limits(Text)
+pub type InvalidColumn = duplicate_id(Text) | invalid_limits(Text) | invalid_share(Text)
 
 InvalidColumn is Shown {
   fn text(self) -> Text {
     match self {
       :duplicate_id(id) => "two columns have the id \"{id}\""
       :invalid_limits(id) => "column \"{id}\" needs a min_width from 1 to its max_width"
+      :invalid_share(id) => "column \"{id}\" needs a share from 0 to {largest_share}"
     }
   }
 }
@@ -64,13 +65,18 @@ pub fn Grid.new(columns: [Column], options: Options = Options {}) -> Grid fails 
 
   claim succeeds
     == (columns.all_distinct(declared => declared.id)
-      and every declared in columns { 1 <= declared.min_width <= declared.max_width })
+      and every declared in columns { 1 <= declared.min_width <= declared.max_width }
+      and every declared in columns { 0 <= declared.share <= 1000 })
 
   claim if fails :duplicate_id(id) { columns.count(declared => declared.id == id) > 1 }
   claim if fails :invalid_limits(id) {
     any declared in columns {
       declared.id == id and not (1 <= declared.min_width <= declared.max_width)
     }
+  }
+
+  claim if fails :invalid_share(id) {
+    any declared in columns { declared.id == id and not (0 <= declared.share <= 1000) }
   }
 
   claim if succeeds {
@@ -86,6 +92,7 @@ pub fn Grid.new(columns: [Column], options: Options = Options {}) -> Grid fails 
   for index, declared in columns {
     if index_by_id.has(declared.id) { fail :duplicate_id(declared.id) }
     if not declared.has_valid_limits() { fail :invalid_limits(declared.id) }
+    if not declared.has_valid_share() { fail :invalid_share(declared.id) }
     index_by_id[declared.id] = index
     states.push(ColumnState { declared })
   }

@@ -35,3 +35,10 @@ test "a failure names the column at fault, wherever it is" {
   expect Grid([Column { id: "a" }, Column { id: "b" }, Column { id: "b" }]) fails :duplicate_id("b")
   expect Grid([Column { id: "a" }, Column { id: "b", max_width: 24 }]) fails :invalid_limits("b")
 }
+
+test "a share has to be from 0 to 1,000" {
+  share = each(-1, 1001, Int.min_value(), Int.max_value())
+  valid = Column { id: "a", share: each(0, 1000) }
+  expect Grid([valid, Column { id: "b", share }]) fails :invalid_share("b")
+  expect "{InvalidColumn.invalid_share("b")}" == `column "b" needs a share from 0 to 1000`
+}
