@@ -54,7 +54,9 @@ pub fn ColumnState.limited(self, width: Int) -> Width {
   width.clamp(@declared.min_width, @declared.max_width)
 }
 
-// Returns the width that the column has when there's room for it.
+pub fn ColumnState.is_flexible(self) -> Bool { @declared.share > 0 and @manual_width is none }
+
+// Returns the width that was set by hand, or else the column's natural width.
 pub fn ColumnState.wanted_width(self) -> Width {
   claim @allows(result)
 
@@ -85,4 +87,11 @@ pub fn outranks(columns: [ColumnState], a: Int, b: Int) -> Bool {
   if first.always_shown != second.always_shown { return first.always_shown }
   if first.priority != second.priority { return first.priority > second.priority }
   a < b
+}
+
+// Returns the columns' indexes, starting with the most important.
+pub fn by_importance(columns: [ColumnState]) -> List<Int> {
+  var order = List.filled_by(columns.size, index => index)
+  order.sort_with((a, b) => outranks(columns, a, b))
+  order
 }

@@ -222,13 +222,18 @@ pub fn Grid.layout(self, viewport: Width) -> Layout {
     placed.index < @columns.size
       and placed.id == @columns[placed.index].declared.id
       and @columns[placed.index].allows(placed.width)
-      and placed.width == fitting.width_in(@columns, placed.index, room)
+      and (@columns[placed.index].is_flexible()
+        or placed.width == fitting.width_in(@columns, placed.index, room))
   }
 
   // Nothing is hidden or squeezed while there's room for it all, and the table is never emptied.
   claim if @columns.sum(state => state.wanted_width()) <= room {
     every index in 0..@columns.size { result.table.any(placed => placed.index == index) }
-      and every placed in result.table { placed.width == @columns[placed.index].wanted_width() }
+      and every placed in result.table {
+        state = @columns[placed.index]
+        placed.width == state.wanted_width()
+          or (state.is_flexible() and placed.width > state.wanted_width())
+      }
   }
 
   // The table only scrolls past its allowance if its least important column can't give way: it's

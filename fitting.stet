@@ -5,7 +5,7 @@
 
 part proofs/fitting
 
-import ./column { ColumnState, Width, most_columns, outranks }
+import ./column { ColumnState, Width, by_importance, most_columns }
 
 // Returns a width for each column, or none if it goes to the detail row.
 pub fn fit(columns: [ColumnState], room: Int) -> List<Width?> {
@@ -30,15 +30,13 @@ fn room_taken_ahead(columns: [ColumnState]) -> List<Int> {
   claim result.size == columns.size
   claim every index in 0..columns.size { result[index] == wanted_ahead(columns, index) }
 
-  var by_importance = List.filled_by(columns.size, index => index)
-  by_importance.sort_with((a, b) => outranks(columns, a, b))
-
+  order = by_importance(columns)
   var taken = List.filled(columns.size, 0), total = 0
-  for rank, index in by_importance {
-    invariant total == by_importance[..rank].sum(other => wanted(columns, other))
-    invariant every done in by_importance[..rank] { taken[done] == wanted_ahead(columns, done) }
+  for rank, index in order {
+    invariant total == order[..rank].sum(other => wanted(columns, other))
+    invariant every done in order[..rank] { taken[done] == wanted_ahead(columns, done) }
 
-    proof sorted_prefix_is_ahead(columns, by_importance, rank)
+    proof sorted_prefix_is_ahead(columns, order, rank)
     taken[index] = total
     total += columns[index].wanted_width()
   }

@@ -4,6 +4,7 @@ part proofs/layout
 
 import ./column { ColumnState, Side, Width, most_columns, widest }
 import ./fitting
+import ./flexing
 import ./headers { Span }
 import ./pinning
 import ./scrolling { View }
@@ -72,9 +73,11 @@ pub fn Layout.view(self, scroll: Int) -> View {
 internal fn arrange(columns: [ColumnState], options: Options, viewport: Width) -> Layout {
   proved require columns.size <= most_columns
 
-  claim result.width == fitting.total_width(columns, viewport + options.scroll_allowance)
+  claim columns.any(state => state.is_flexible())
+    or result.width == fitting.total_width(columns, viewport + options.scroll_allowance)
 
-  widths = fitting.fit(columns, viewport + options.scroll_allowance)
+  room = viewport + options.scroll_allowance
+  widths = flexing.flex(columns, fitting.fit(columns, room), viewport)
   var placed = place(columns, widths)
   pinning.pin_within(edit placed, columns, viewport - options.min_scrolling_width)
   header_rows = headers.header_rows(placed, columns)

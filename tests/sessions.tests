@@ -20,6 +20,7 @@ type Recipe {
   header_width: Small,
   pin: Side?,
   groups: Groups,
+  share: Small,
 }
 
 type Step = sample(u8, Cells) | resize(u8, Small) | reset(u8) | pin(u8, Side?)
@@ -45,7 +46,13 @@ fn declare(index: Int, recipe: Recipe) -> Column {
     } else {
       "g"
     }),
+    share: recipe.share,
   }
+}
+
+// Few random grids would have no shares at all, so each session is played without them too.
+fn without_shares(recipes: [Recipe]) -> List<Recipe> {
+  recipes.map(recipe => Recipe { ..recipe, share: 0 })
 }
 
 fn play(recipes: [Recipe], limits: (Small, Small), steps: [Step]) -> Session {
@@ -96,8 +103,10 @@ fn Known.wanted(self) -> Int {
   min(max(width, @column.min_width), @column.max_width)
 }
 
+fn Known.is_flexible(self) -> Bool { @column.share != 0 and @manual is none }
+
 // Starts with every column at full width, and squeezes or drops the least important until they fit.
-fn expected_widths(session: Session, viewport: Int) -> Map<Int, Int> {
+fn starting_widths(session: Session, viewport: Int) -> Map<Int, Int> {
   known = session.known
   var widths = Map.of_pairs(List.filled_by(known.size, index => (index, known[index].wanted())))
   loop {
@@ -115,6 +124,31 @@ fn expected_widths(session: Session, viewport: Int) -> Map<Int, Int> {
     }
 
     _ = widths.swap_remove(least)
+  }
+
+  widths
+}
+
+fn Session.importance(self, index: Int) -> (Bool, Int, Int) {
+  (@known[index].column.always_shown, @known[index].column.priority, -index)
+}
+
+// Moves one pixel at a time.
+fn expected_widths(session: Session, viewport: Int) -> Map<Int, Int> {
+  known = session.known
+  natural = known.map(each => each.wanted())
+  var widths = starting_widths(session, viewport)
+  flexible = widths.keys().filter(index => known[index].is_flexible())
+
+  while widths.values().sum() < viewport {
+    growing = flexible.filter(index => widths[index] < known[index].column.max_width)
+    behind = growing.filter(index => growing.all(other => {
+      (widths[index] - natural[index]) * known[other].column.share
+        <= (widths[other] - natural[other]) * known[index].column.share
+    }))
+
+    next = behind.max_by(index => session.importance(index)) else break
+    widths[next] += 1
   }
 
   widths
@@ -219,7 +253,7 @@ test "every layout follows the rules" (
   limits: (Small, Small),
   steps: List<Step>,
 ) {
-  session = play(recipes, limits, steps)
+  session = play(each(recipes, without_shares(recipes)), limits, steps)
   for known in session.known {
     width = session.grid.manual_width(known.column.id)
     expect width.map(it => Int(it)) == known.manual.map(_ => known.wanted())
@@ -231,6 +265,24 @@ test "every layout follows the rules" (
     check_pins(session, layout)
     check_headers(session, layout)
   }
+}
+
+type Share = Int where 0 <= it <= 1000
+type Pixels = Int where 1 <= it <= 400
+type Window = Int where 0 <= it <= 4000
+
+test "columns of any share flex by the rules at a real window's size" (
+  drawn: List<(Share, Pixels, Pixels, Few)>,
+  viewport: Window,
+) {
+  columns = List.filled_by(min(drawn.size, 10), index => {
+    (share, min_width, header_width, priority) = drawn[index]
+    Column { id: "c{index}", share, min_width, header_width, priority }
+  })
+
+  known = columns.map(column => Known { column })
+  session = Session { grid: Grid(columns), known, options: Options {} }
+  check_columns(session, session.grid.layout(viewport))
 }
 
 // Paints the viewport one pixel at a time, with the pinned columns on top. Each pixel holds the
@@ -259,7 +311,7 @@ test "a view has just the pixels that a screen would show" (
   steps: List<Step>,
   viewport: Viewport,
 ) {
-  layout = play(recipes, limits, steps).grid.layout(viewport)
+  layout = play(each(recipes, without_shares(recipes)), limits, steps).grid.layout(viewport)
   for scroll in 0..=max(layout.width - viewport, 0) {
     view = layout.view(scroll)
     var screen = List<(Int, Int)>()

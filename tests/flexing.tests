@@ -1,0 +1,81 @@
+import datagrid { Column, Frame, Grid, Options }
+import ./helpers { hidden, widths }
+
+const a = Column { id: "a", priority: 3, min_width: 80, header_width: 200, share: 2 }
+const b = Column { id: "b", priority: 2, min_width: 60, header_width: 150, share: 1 }
+const c = Column { id: "c", priority: 1, min_width: 50, header_width: 100 }
+
+fn at_viewport(viewport: Int) -> (Text, Text) {
+  layout = Grid([a, b, c]).layout(viewport)
+  (widths(layout), hidden(layout))
+}
+
+// Each spare pixel goes to the column that has gained least for its share.
+expect at_viewport(450) == ("a:200 b:150 c:100", "")
+expect at_viewport(451) == ("a:201 b:150 c:100", "")
+expect at_viewport(452) == ("a:201 b:151 c:100", "")
+expect at_viewport(453) == ("a:202 b:151 c:100", "")
+expect at_viewport(454) == ("a:203 b:151 c:100", "")
+expect at_viewport(750) == ("a:400 b:250 c:100", "")
+expect at_viewport(4_294_967_295) == ("a:2863311430 b:1431655765 c:100", "")
+
+test "the others fill what a column at its maximum can't, and a right pin reaches the edge" {
+  layout = Grid([Column { ..a, max_width: 260 }, b, Column { ..c, pin: :right }]).layout(750)
+  expect widths(layout) == "a:260 b:390 c:100"
+  expect layout.view(0).columns[2].frame == Frame { x: 650, start: 650, end: 750 }
+}
+
+test "the room stays empty if no column can grow" {
+  layout = Grid([
+    Column { ..a, max_width: 260 },
+    Column { ..b, max_width: 200 },
+    Column { ..c, pin: :right },
+  ]).layout(750)
+
+  expect widths(layout) == "a:260 b:200 c:100"
+  expect layout.view(0).columns[2].frame == Frame { x: 460, start: 460, end: 560 }
+}
+
+test "the scroll allowance is never filled" {
+  layout = Grid([a, b, c], Options { scroll_allowance: 100 }).layout(750)
+  expect widths(layout) == "a:400 b:250 c:100" and layout.max_scroll() == 0
+}
+
+test "a column that's always shown or pinned fills too" {
+  first = each(Column { ..a, always_shown: true }, Column { ..a, pin: :left })
+  layout = Grid([first, b, c]).layout(750)
+  expect widths(layout) == "a:400 b:250 c:100" and layout.table[0].pin == first.pin
+}
+
+test "filling may cost a column its pin, in a table that doesn't scroll" {
+  layout = Grid([Column { ..a, pin: :left }, c]).layout(750)
+  expect widths(layout) == "a:650 c:100"
+  expect layout.table[0].pin is none and layout.max_scroll() == 0
+}
+
+test "the largest share leaves a small one its first pixel" {
+  expect widths(Grid([a, Column { ..b, share: 1000 }, c]).layout(750)) == "a:201 b:449 c:100"
+}
+
+test "any share takes a column from the least width to the greatest" {
+  grid = Grid([Column { id: "a", min_width: 1, share: each(1, 1000) }])
+  expect widths(grid.layout(4_294_967_295)) == "a:4294967295"
+}
+
+test "gains are divided exactly, however close they come" {
+  grid = Grid([Column { ..a, share: 1000 }, Column { ..b, share: 999 }])
+
+  // 998 / 999 is less than 999 / 1,000 by about a millionth. A tie would go to a.
+  expect widths(grid.layout(2347)) == "a:1199 b:1148"
+  expect widths(grid.layout(2348)) == "a:1199 b:1149"
+}
+
+test "a column isn't flexible while it has a width set by hand" {
+  var grid = Grid([a, b, c])
+  grid.resize("a", 300)
+  expect widths(grid.layout(750)) == "a:300 b:350 c:100"
+  expect grid.manual_width("b") is none
+
+  grid.reset_width("a")
+  expect widths(grid.layout(750)) == "a:400 b:250 c:100"
+}
