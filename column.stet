@@ -72,6 +72,12 @@ pub fn ColumnState.wanted_width(self) -> Width {
   @manual_width else @limited(max(@content_width, @declared.header_width))
 }
 
+// Returns the width that the column keeps, however short of room the less important ones are.
+pub fn ColumnState.reserved_width(self) -> Width {
+  can_give_way = @is_flexible() and not @declared.always_shown
+  if can_give_way { @declared.min_width } else { @wanted_width() }
+}
+
 // Whether a width respects both the column's limits and any width that was set by hand.
 pub spec fn ColumnState.allows(self, width: Int) -> Bool {
   @declared.min_width <= width <= @declared.max_width

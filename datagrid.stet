@@ -302,7 +302,7 @@ pub fn Grid.layout(self, viewport: Width) -> Layout {
   prove every last in 0..@columns.size {
     if fitting.is_last_to_stay(@columns, last, room) {
       fitting.total_width(@columns, room)
-        == fitting.wanted_ahead(@columns, last) + fitting.width_in(@columns, last, room)
+        == fitting.reserved_ahead(@columns, last) + fitting.width_in(@columns, last, room)
     }
   } by {
     fitting.only_the_last_is_squeezed(@columns, last, room)

@@ -1,7 +1,8 @@
-// Decides which columns stay in the table, and how wide they are.
+// Decides which columns stay in the table, and the width that each of them is sure of.
 //
-// The columns take the width that they want in order of importance. The first one that can't have
-// it makes do with what's left, down to its minimum, and those after it go to the detail row.
+// The columns reserve their widths in order of importance. The first one that can't have its own
+// makes do with what's left, down to its minimum, and those after it go to the detail row. One that
+// can give way only reserves its minimum, and flexing.stet shares out the room that's left.
 
 part proofs/fitting
 
@@ -23,22 +24,22 @@ pub fn fit(columns: [ColumnState], room: Int) -> List<Width?> {
   List.filled_by(columns.size, index => fitted_width(columns[index], taken[index], room))
 }
 
-// Returns, for each column, the total width that the more important ones want.
+// Returns, for each column, the total width that the more important ones reserve.
 fn room_taken_ahead(columns: [ColumnState]) -> List<Int> {
   proved require columns.size <= most_columns
 
   claim result.size == columns.size
-  claim every index in 0..columns.size { result[index] == wanted_ahead(columns, index) }
+  claim every index in 0..columns.size { result[index] == reserved_ahead(columns, index) }
 
   order = by_importance(columns)
   var taken = List.filled(columns.size, 0), total = 0
   for rank, index in order {
-    invariant total == order[..rank].sum(other => wanted(columns, other))
-    invariant every done in order[..rank] { taken[done] == wanted_ahead(columns, done) }
+    invariant total == order[..rank].sum(other => reserved(columns, other))
+    invariant every done in order[..rank] { taken[done] == reserved_ahead(columns, done) }
 
     proof sorted_prefix_is_ahead(columns, order, rank)
     taken[index] = total
-    total += columns[index].wanted_width()
+    total += columns[index].reserved_width()
   }
 
   taken
@@ -54,29 +55,30 @@ fn fitted_width(state: ColumnState, taken: Int, room: Int) -> Width? {
   // while it's being dragged. The most important column stays so that there's a row to open.
   is_most_important = taken == 0
   if room - taken < declared.min_width and not is_most_important { return none }
-  state.manual_width else state.limited(min(state.wanted_width(), room - taken))
+  state.manual_width else state.limited(min(state.reserved_width(), room - taken))
 }
 
 // Whether the column at `index` is in the table when there's that much room.
 pub spec fn stays(columns: [ColumnState], index: Int, room: Int) -> Bool {
-  ahead = wanted_ahead(columns, index)
+  ahead = reserved_ahead(columns, index)
   columns.get(index) is some(state)
     and (state.declared.always_shown or ahead == 0 or ahead + state.declared.min_width <= room)
 }
 
-// The width of a column that stays. One that can be squeezed gets no more than the others left it.
+// The width that a column is sure of if it stays. One that can be squeezed gets no more than the
+// others left it.
 pub spec fn width_in(columns: [ColumnState], index: Int, room: Int) -> Int {
   state = columns.get(index) else return 0
   if state.declared.always_shown or state.manual_width is not none { return state.wanted_width() }
-  max(min(state.wanted_width(), room - wanted_ahead(columns, index)), state.declared.min_width)
+  max(min(state.reserved_width(), room - reserved_ahead(columns, index)), state.declared.min_width)
 }
 
-pub spec fn wanted_ahead(columns: [ColumnState], index: Int) -> Int {
-  range_list(0, columns.size).sum(other => wanted_if_ahead(columns, other, index))
+pub spec fn reserved_ahead(columns: [ColumnState], index: Int) -> Int {
+  range_list(0, columns.size).sum(other => reserved_if_ahead(columns, other, index))
 }
 
-spec fn wanted_if_ahead(columns: [ColumnState], other: Int, index: Int) -> Int {
-  if is_ahead(columns, other, index) { wanted(columns, other) } else { 0 }
+spec fn reserved_if_ahead(columns: [ColumnState], other: Int, index: Int) -> Int {
+  if is_ahead(columns, other, index) { reserved(columns, other) } else { 0 }
 }
 
 pub spec fn is_ahead(columns: [ColumnState], a: Int, b: Int) -> Bool {
@@ -86,6 +88,6 @@ pub spec fn is_ahead(columns: [ColumnState], a: Int, b: Int) -> Bool {
       > (Int(second.declared.always_shown), second.declared.priority, a)
 }
 
-spec fn wanted(columns: [ColumnState], index: Int) -> Int {
-  if columns.get(index) is some(state) { state.wanted_width() } else { 0 }
+spec fn reserved(columns: [ColumnState], index: Int) -> Int {
+  if columns.get(index) is some(state) { state.reserved_width() } else { 0 }
 }

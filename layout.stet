@@ -77,7 +77,7 @@ internal fn arrange(columns: [ColumnState], options: Options, viewport: Width) -
     or result.width == fitting.total_width(columns, viewport + options.scroll_allowance)
 
   room = viewport + options.scroll_allowance
-  widths = flexing.flex(columns, fitting.fit(columns, room), viewport)
+  widths = flexing.flex(columns, fitting.fit(columns, room), viewport, room)
   var placed = place(columns, widths)
   pinning.pin_within(edit placed, columns, viewport - options.min_scrolling_width)
   header_rows = headers.header_rows(placed, columns)

@@ -7,16 +7,16 @@ proof fn sorted_prefix_is_ahead(columns: [ColumnState], order: [Int], rank: Int)
     every earlier in 0..later { not is_ahead(columns, order[later], order[earlier]) }
   }
 
-  claim order[..rank].sum(other => wanted(columns, other)) == wanted_ahead(columns, order[rank])
+  claim order[..rank].sum(other => reserved(columns, other)) == reserved_ahead(columns, order[rank])
 
   index = order[rank]
-  prove order[rank..].sum(other => wanted_if_ahead(columns, other, index)) == 0
+  prove order[rank..].sum(other => reserved_if_ahead(columns, other, index)) == 0
 }
 
-// If a column stays, so does every more important one, at the width that it wants.
+// If a column stays, so does every more important one, at the width that it reserves.
 pub proof fn more_important_columns_stay(columns: [ColumnState], a: Int, b: Int, room: Int) {
   claim if is_ahead(columns, a, b) and stays(columns, b, room) {
-    stays(columns, a, room) and width_in(columns, a, room) == wanted(columns, a)
+    stays(columns, a, room) and width_in(columns, a, room) == reserved(columns, a)
   }
 
   if is_ahead(columns, a, b) {
@@ -24,22 +24,24 @@ pub proof fn more_important_columns_stay(columns: [ColumnState], a: Int, b: Int,
     sum_differs_at(
       indexes,
       a,
-      other => wanted_if_ahead(columns, other, a),
-      other => wanted_if_ahead(columns, other, a) + if other == a { wanted(columns, a) } else { 0 },
+      other => reserved_if_ahead(columns, other, a),
+      other => reserved_if_ahead(columns, other, a)
+        + if other == a { reserved(columns, a) } else { 0 },
     )
     sum_le(
       indexes,
-      other => wanted_if_ahead(columns, other, a) + if other == a { wanted(columns, a) } else { 0 },
-      other => wanted_if_ahead(columns, other, b),
+      other => reserved_if_ahead(columns, other, a)
+        + if other == a { reserved(columns, a) } else { 0 },
+      other => reserved_if_ahead(columns, other, b),
     )
   }
 }
 
-// With room for all that the columns want, each of them stays and has what it wants.
+// With room for all that the columns want, each of them stays and has what it reserves.
 pub proof fn all_stay_given_room(columns: [ColumnState], room: Int) {
   claim if columns.sum(state => state.wanted_width()) <= room {
     every index, state in columns {
-      stays(columns, index, room) and width_in(columns, index, room) == state.wanted_width()
+      stays(columns, index, room) and width_in(columns, index, room) == state.reserved_width()
     }
   }
 }
@@ -49,7 +51,7 @@ pub proof fn some_column_stays(columns: [ColumnState], room: Int) {
 
   if columns.size > 0 {
     first = most_important(columns, columns.size)
-    prove wanted_ahead(columns, first) == 0
+    prove reserved_ahead(columns, first) == 0
     prove stays(columns, first, room)
   }
 }
@@ -81,16 +83,16 @@ pub spec fn is_last_to_stay(columns: [ColumnState], last: Int, room: Int) -> Boo
   }
 }
 
-// Of the columns that stay, all but the least important have the width that they want.
+// Of the columns that stay, all but the least important have the width that they reserve.
 pub proof fn only_the_last_is_squeezed(columns: [ColumnState], last: Int, room: Int) {
   claim if is_last_to_stay(columns, last, room) {
-    total_width(columns, room) == wanted_ahead(columns, last) + width_in(columns, last, room)
+    total_width(columns, room) == reserved_ahead(columns, last) + width_in(columns, last, room)
   }
 
   if is_last_to_stay(columns, last, room) {
     // Those ahead of it stay at their full width, and those behind it have left.
     prove every other in 0..columns.size {
-      other == last or shown_width(columns, other, room) == wanted_if_ahead(columns, other, last)
+      other == last or shown_width(columns, other, room) == reserved_if_ahead(columns, other, last)
     } by {
       more_important_columns_stay(columns, other, last, room)
     }
@@ -98,7 +100,7 @@ pub proof fn only_the_last_is_squeezed(columns: [ColumnState], last: Int, room: 
     sum_differs_at(
       range_list(0, columns.size),
       last,
-      other => wanted_if_ahead(columns, other, last),
+      other => reserved_if_ahead(columns, other, last),
       other => shown_width(columns, other, room),
     )
   }

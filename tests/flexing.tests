@@ -74,8 +74,51 @@ test "a column isn't flexible while it has a width set by hand" {
   var grid = Grid([a, b, c])
   grid.resize("a", 300)
   expect widths(grid.layout(750)) == "a:300 b:350 c:100"
+  expect widths(grid.layout(500)) == "a:300 b:100 c:100"
+  expect widths(grid.layout(400)) == "a:300 b:100" and hidden(grid.layout(400)) == "c"
   expect grid.manual_width("b") is none
 
   grid.reset_width("a")
   expect widths(grid.layout(750)) == "a:400 b:250 c:100"
+}
+
+// The widest flexible column gives way first, and of equals, the least important.
+expect at_viewport(420) == ("a:170 b:150 c:100", "")
+expect at_viewport(399) == ("a:150 b:149 c:100", "")
+expect at_viewport(300) == ("a:100 b:100 c:100", "")
+expect at_viewport(250) == ("a:80 b:70 c:100", "")
+
+// Only when they're at their minimums is another column squeezed or hidden.
+expect at_viewport(200) == ("a:80 b:60 c:60", "")
+expect at_viewport(190) == ("a:80 b:60 c:50", "")
+expect at_viewport(189) == ("a:95 b:94", "c")
+expect at_viewport(139) == ("a:139", "b c")
+expect at_viewport(50) == ("a:80", "b c")
+expect Grid([a, b, c]).layout(50).max_scroll() == 30
+
+test "columns only give way once the scroll allowance is used up" {
+  grid = Grid([a, b, c], Options { scroll_allowance: 100 })
+  expect widths(grid.layout(400)) == "a:200 b:150 c:100" and grid.layout(400).max_scroll() == 50
+  expect widths(grid.layout(300)) == "a:150 b:150 c:100" and grid.layout(300).max_scroll() == 100
+}
+
+test "a column that's always shown never gives way" {
+  grid = Grid([Column { ..a, always_shown: true }, b, c])
+  expect widths(grid.layout(400)) == "a:200 b:100 c:100"
+  expect widths(grid.layout(300)) == "a:200 b:100" and hidden(grid.layout(300)) == "c"
+  expect widths(grid.layout(50)) == "a:200" and grid.layout(50).max_scroll() == 150
+}
+
+test "the column that's being dragged stays, and the table scrolls once none can give way" {
+  var grid = Grid([a, b, c])
+  grid.resize("b", 900)
+  expect widths(grid.layout(1000)) == "a:100 b:900"
+  expect widths(grid.layout(375)) == "a:80 b:900" and grid.layout(375).max_scroll() == 605
+}
+
+test "columns give way from the greatest width to the least" {
+  huge = Column { id: "a", min_width: 1, header_width: 4_294_967_295, share: 1 }
+  grid = Grid([huge, Column { ..huge, id: "b" }], Options { scroll_allowance: 4_294_967_295 })
+  expect widths(grid.layout(4_294_967_294)) == "a:4294967295 b:4294967294"
+  expect widths(Grid([huge, Column { ..huge, id: "b" }]).layout(3)) == "a:2 b:1"
 }

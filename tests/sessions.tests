@@ -105,18 +105,25 @@ fn Known.wanted(self) -> Int {
 
 fn Known.is_flexible(self) -> Bool { @column.share != 0 and @manual is none }
 
-// Starts with every column at full width, and squeezes or drops the least important until they fit.
+// What a column counts as, in the room that it takes from less important ones.
+fn Known.counted(self) -> Int {
+  if @is_flexible() and not @column.always_shown { @column.min_width } else { @wanted() }
+}
+
+// Starts with every column, and squeezes or drops the least important until they fit. The flexible
+// ones that stay are at their natural widths.
 fn starting_widths(session: Session, viewport: Int) -> Map<Int, Int> {
   known = session.known
   var widths = Map.of_pairs(List.filled_by(known.size, index => (index, known[index].wanted())))
   loop {
     optional = widths.keys().filter(index => not known[index].column.always_shown)
     least = optional.min_by(index => (known[index].column.priority, -index)) else break
-    others = widths.values().sum() - known[least].wanted()
+    others = widths.keys().filter(index => index != least).sum(index => known[index].counted())
     left_over = viewport + session.options.scroll_allowance - others
     minimum = known[least].column.min_width
     if left_over >= minimum or widths.size == 1 {
-      if known[least].manual is none and left_over < known[least].wanted() {
+      can_be_squeezed = known[least].manual is none and not known[least].is_flexible()
+      if can_be_squeezed and left_over < known[least].wanted() {
         widths[least] = max(left_over, minimum)
       }
 
@@ -139,6 +146,16 @@ fn expected_widths(session: Session, viewport: Int) -> Map<Int, Int> {
   natural = known.map(each => each.wanted())
   var widths = starting_widths(session, viewport)
   flexible = widths.keys().filter(index => known[index].is_flexible())
+
+  while widths.values().sum() > viewport + session.options.scroll_allowance {
+    giving = flexible.filter(index => {
+      not known[index].column.always_shown and widths[index] > known[index].column.min_width
+    })
+
+    widest = giving.filter(index => giving.all(other => widths[index] >= widths[other]))
+    next = widest.min_by(index => session.importance(index)) else break
+    widths[next] -= 1
+  }
 
   while widths.values().sum() < viewport {
     growing = flexible.filter(index => widths[index] < known[index].column.max_width)
