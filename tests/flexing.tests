@@ -122,3 +122,13 @@ test "columns give way from the greatest width to the least" {
   expect widths(grid.layout(4_294_967_294)) == "a:4294967295 b:4294967294"
   expect widths(Grid([huge, Column { ..huge, id: "b" }]).layout(3)) == "a:2 b:1"
 }
+
+test "16,384 columns share a small window or the largest, and the first get the odd pixels" {
+  grid = Grid(List.filled_by(16_384, index => Column { ..a, id: "c{index}" }))
+  (viewport, width) = each((16_384 * 100 + 7, 100), (4_294_967_295, 262_143))
+  layout = grid.layout(viewport)
+  expect layout.width == viewport and layout.detail.is_empty()
+  for index, placed in layout.table {
+    expect placed.width == width + Int(index < viewport % 16_384)
+  }
+}

@@ -284,6 +284,28 @@ test "every layout follows the rules" (
   }
 }
 
+// This doesn't use the model, so it would also catch a fault in the rules themselves.
+test "widening a window leaves no gap, and takes nothing away" (
+  recipes: List<Recipe>,
+  limits: (Small, Small),
+  steps: List<Step>,
+) {
+  session = play(recipes, limits, steps)
+  for viewport in 1..=widest_viewport {
+    before = session.grid.layout(viewport - 1)
+    layout = session.grid.layout(viewport)
+    expect layout.detail.all(entry => before.detail.has(entry))
+
+    for position, placed in layout.table {
+      known = session.known[placed.index]
+      can_grow = known.is_flexible() and placed.width < known.column.max_width
+      if can_grow { expect layout.width >= viewport }
+      if layout.max_scroll() > 0 { expect placed.width <= known.wanted() }
+      if layout.detail == before.detail { expect placed.width >= before.table[position].width }
+    }
+  }
+}
+
 type Share = Int where 0 <= it <= 1000
 type Pixels = Int where 1 <= it <= 400
 type Window = Int where 0 <= it <= 4000
