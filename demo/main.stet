@@ -24,14 +24,15 @@ fn declare(index: Int) -> Column {
   Column { id: titles[index], header_width: titles[index].size + padding, min_width: 8 }
 }
 
-fn order_grid(options: Options) -> Grid {
+// With a share above 0 the text columns are flexible, and a note takes four times a name's share.
+fn order_grid(options: Options, share: Int = 0) -> Grid {
   var grid = Grid(
     [
       Column { ..declare(0), always_shown: true, pin: :left },
-      Column { ..declare(1), priority: 3, groups: ["Customer"] },
+      Column { ..declare(1), priority: 3, groups: ["Customer"], share },
       Column { ..declare(2), priority: 1, groups: ["Customer"] },
-      Column { ..declare(3), priority: 2 },
-      declare(4),
+      Column { ..declare(3), priority: 2, share },
+      Column { ..declare(4), share: 4 * share },
       Column { ..declare(5), always_shown: true, pin: :right },
     ],
     options,
@@ -95,4 +96,9 @@ fn main() {
 
   scrolling = order_grid(Options { min_scrolling_width: 12, scroll_allowance: 100 })
   draw("Allowed to scroll, and scrolled by 14", scrolling, 42, 14)
+
+  flexible = order_grid(Options { min_scrolling_width: 12 }, share: 1)
+  draw("Flexible columns fill the monitor", flexible, 80)
+  draw("They give way, so that all six fit", flexible, 56)
+  draw("They make room for the city on the phone", flexible, 42)
 }
