@@ -1,0 +1,45 @@
+// Times layouts of flexible columns. Moving one pixel at a time would miss these limits by far, and
+// they're loose enough for a slow or busy machine.
+
+import datagrid { Column, Grid, Width }
+
+const monitor = 2560
+const largest_viewport = 4_294_967_295
+
+fn flexible_grid(count: Int) -> Grid {
+  Grid(List.filled_by(count, index => Column {
+    id: "c{index}",
+    priority: index * 7919 % 101,
+    header_width: 60 + index * 31 % 200,
+    share: 1 + index * 37 % 1000,
+  }))
+}
+
+// Returns the least time that this many layouts took, out of several tries.
+fn time_layouts(grid: Grid, viewport: Width, count: Int) -> Duration {
+  var least = 1h
+  for _ in 0..20 {
+    start = Clock.monotonic()
+    for step in 0..count {
+      if grid.layout(viewport - step).width != viewport - step { panic("the table doesn't fit") }
+    }
+
+    least = min(least, Clock.monotonic() - start)
+  }
+
+  Console.print("{count} at a viewport of {viewport}: {least}")
+  least
+}
+
+fn main() -> u8 {
+  few = flexible_grid(10)
+  is_steady = time_layouts(few, largest_viewport, 200) <= time_layouts(few, monitor, 200) * 4
+
+  // Most are hidden on a monitor, they all give way at the next viewport, and they fill the last.
+  many = flexible_grid(16_384)
+  is_quick = [monitor, 1_500_000, largest_viewport].all(viewport => {
+    time_layouts(many, viewport, 1) <= 100ms
+  })
+
+  if is_steady and is_quick { 0 } else { 1 }
+}
