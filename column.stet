@@ -54,7 +54,11 @@ pub fn ColumnState.limited(self, width: Int) -> Width {
   width.clamp(@declared.min_width, @declared.max_width)
 }
 
-pub fn ColumnState.is_flexible(self) -> Bool { @declared.share > 0 and @manual_width is none }
+pub fn ColumnState.is_flexible(self) -> Bool {
+  claim result == not (@declared.share == 0 or @manual_width is not none)
+
+  @declared.share > 0 and @manual_width is none
+}
 
 // Returns the width that was set by hand, or else the column's natural width.
 pub fn ColumnState.wanted_width(self) -> Width {
@@ -74,6 +78,13 @@ pub fn ColumnState.wanted_width(self) -> Width {
 
 // Returns the width that the column keeps, however short of room the less important ones are.
 pub fn ColumnState.reserved_width(self) -> Width {
+  claim result
+    == if @declared.share == 0 or @manual_width is not none or @declared.always_shown {
+      @wanted_width()
+    } else {
+      @declared.min_width
+    }
+
   can_give_way = @is_flexible() and not @declared.always_shown
   if can_give_way { @declared.min_width } else { @wanted_width() }
 }

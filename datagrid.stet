@@ -8,6 +8,7 @@ must not panic
 import ./column { ColumnState, largest_share, most_columns }
 import ./content
 import ./fitting
+import ./flexing
 import ./headers
 import ./layout
 import ./pinning
@@ -222,8 +223,29 @@ pub fn Grid.layout(self, viewport: Width) -> Layout {
     placed.index < @columns.size
       and placed.id == @columns[placed.index].declared.id
       and @columns[placed.index].allows(placed.width)
-      and (@columns[placed.index].is_flexible()
-        or placed.width == fitting.width_in(@columns, placed.index, room))
+      and if @columns[placed.index].is_flexible() {
+        flexing.flexes_as_needed(@columns[placed.index], placed.width, result.width, viewport, room)
+      } else {
+        placed.width == fitting.width_in(@columns, placed.index, room)
+      }
+  }
+
+  // Every pixel that flexible columns gain or give up is in the rules' order.
+  claim every a in result.table {
+    every b in result.table {
+      flexing.take_turns(@columns, a.index, a.width, b.index, b.width)
+    }
+  }
+
+  // No room is left empty that a flexible column could fill.
+  claim every placed in result.table {
+    state = @columns[placed.index]
+    if state.is_flexible() and placed.width < state.declared.max_width { result.width >= viewport }
+  }
+
+  // No column is stretched in a table that scrolls.
+  claim if result.max_scroll() > 0 {
+    every placed in result.table { placed.width <= @columns[placed.index].wanted_width() }
   }
 
   // Nothing is hidden or squeezed while there's room for it all, and the table is never emptied.

@@ -4,7 +4,7 @@ part proofs/layout
 
 import ./column { ColumnState, Side, Width, most_columns, widest }
 import ./fitting
-import ./flexing
+import ./flexing { width_or_zero }
 import ./headers { Span }
 import ./pinning
 import ./scrolling { View }
@@ -73,11 +73,13 @@ pub fn Layout.view(self, scroll: Int) -> View {
 internal fn arrange(columns: [ColumnState], options: Options, viewport: Width) -> Layout {
   proved require columns.size <= most_columns
 
-  claim columns.any(state => state.is_flexible())
-    or result.width == fitting.total_width(columns, viewport + options.scroll_allowance)
+  claim result.width == flexing.total(final_widths(columns, options, viewport))
+  claim every each in result.table {
+    final_widths(columns, options, viewport).get(each.index) is some(some(width))
+      and each.width == width
+  }
 
-  room = viewport + options.scroll_allowance
-  widths = flexing.flex(columns, fitting.fit(columns, room), viewport, room)
+  widths = final_widths(columns, options, viewport)
   var placed = place(columns, widths)
   pinning.pin_within(edit placed, columns, viewport - options.min_scrolling_width)
   header_rows = headers.header_rows(placed, columns)
@@ -96,6 +98,33 @@ internal fn arrange(columns: [ColumnState], options: Options, viewport: Width) -
   }
 }
 
+// Returns a width for each column, or none if it goes to the detail row.
+internal fn final_widths(
+  columns: [ColumnState],
+  options: Options,
+  viewport: Width,
+) -> List<Width?> {
+  proved require columns.size <= most_columns
+
+  spec all_room = viewport + options.scroll_allowance
+  claim flexing.are_final(columns, result, viewport, all_room)
+  claim flexing.total(result) <= all_room
+    or flexing.total(result) == fitting.total_width(columns, all_room)
+  claim if columns.sum(state => state.wanted_width()) <= all_room {
+    every index, state in columns {
+      if state.is_flexible() and result.get(index) is some(some(width)) {
+        width >= state.wanted_width()
+      }
+    }
+  }
+
+  room = viewport + options.scroll_allowance
+  widths = flexing.flex(columns, fitting.fit(columns, room), viewport, room)
+  proof flexing.flexing_stays_within_room(columns, widths, viewport, room)
+  proof flexing.none_gives_way_given_room(columns, widths, viewport, room)
+  widths
+}
+
 // Lines up the columns that have a width: those for the left side, the unpinned, and those for the
 // right, each in the order that they were declared.
 fn place(columns: [ColumnState], widths: [Width?]) -> List<Placed> {
@@ -108,7 +137,7 @@ fn place(columns: [ColumnState], widths: [Width?]) -> List<Placed> {
 
   claim every each in result { is_placed_from(each, columns, widths) }
   claim result.size <= columns.size
-  claim right_edge(result) == range_list(0, columns.size).sum(index => width_at(widths, index))
+  claim right_edge(result) == flexing.total(widths)
   claim lie_side_by_side(result)
   claim are_in_order(result, columns)
 

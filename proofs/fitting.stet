@@ -69,7 +69,7 @@ spec fn most_important(columns: [ColumnState], count: Int) -> Int {
   if is_ahead(columns, count - 1, best) { count - 1 } else { best }
 }
 
-spec fn shown_width(columns: [ColumnState], index: Int, room: Int) -> Int {
+pub spec fn shown_width(columns: [ColumnState], index: Int, room: Int) -> Int {
   if stays(columns, index, room) { width_in(columns, index, room) } else { 0 }
 }
 
@@ -103,5 +103,23 @@ pub proof fn only_the_last_is_squeezed(columns: [ColumnState], last: Int, room: 
       other => reserved_if_ahead(columns, other, last),
       other => shown_width(columns, other, room),
     )
+  }
+}
+
+// A column only has less than it reserves if the table takes up all of the room.
+pub proof fn only_a_full_table_is_squeezed(columns: [ColumnState], index: Int, room: Int) {
+  claim if stays(columns, index, room)
+      and width_in(columns, index, room) < reserved(columns, index) {
+    total_width(columns, room) >= room
+  }
+
+  if stays(columns, index, room) and width_in(columns, index, room) < reserved(columns, index) {
+    prove every other in 0..columns.size {
+      not (is_ahead(columns, index, other) and stays(columns, other, room))
+    } by {
+      more_important_columns_stay(columns, index, other, room)
+    }
+
+    only_the_last_is_squeezed(columns, index, room)
   }
 }

@@ -45,10 +45,6 @@ proof fn widths_add_up(placed: [Placed], first: Int, end: Int) {
   if end > first + 1 { widths_add_up(placed, first, end - 1) }
 }
 
-spec fn width_at(widths: [Width?], index: Int) -> Int {
-  if widths.get(index) is some(some(width)) { width } else { 0 }
-}
-
 // The total width of the columns in earlier parts, and of those before `end` in this one.
 spec fn width_before(columns: [ColumnState], widths: [Width?], part: Int, end: Int) -> Int {
   range_list(0, columns.size).sum(index => width_if_before(columns, widths, index, part, end))
@@ -62,7 +58,7 @@ spec fn width_if_before(
   end: Int,
 ) -> Int {
   state = columns.get(index) else return 0
-  if (part_of(state.declared.pin), index) < (part, end) { width_at(widths, index) } else { 0 }
+  if (part_of(state.declared.pin), index) < (part, end) { width_or_zero(widths, index) } else { 0 }
 }
 
 proof fn one_more_width(columns: [ColumnState], widths: [Width?], part: Int, at: Int) {
@@ -70,7 +66,7 @@ proof fn one_more_width(columns: [ColumnState], widths: [Width?], part: Int, at:
 
   claim width_before(columns, widths, part, at + 1)
     == width_before(columns, widths, part, at)
-      + if part_of(columns[at].declared.pin) == part { width_at(widths, at) } else { 0 }
+      + if part_of(columns[at].declared.pin) == part { width_or_zero(widths, at) } else { 0 }
 
   sum_differs_at(
     range_list(0, columns.size),

@@ -1,0 +1,245 @@
+part of flexing
+
+// What `take_turns` says, in terms of two leeways.
+spec fn are_fair(a: Leeway, a_width: Int, b: Leeway, b_width: Int, wins_tie: Bool) -> Bool {
+  a_width <= a.least
+    or b_width >= b.most
+    or is_due_first(
+      Standing { width: a_width - 1, natural: a.start, share: a.share },
+      Standing { width: b_width, natural: b.start, share: b.share },
+      wins_tie,
+    )
+}
+
+// Any two widths from one level to the next are fair, so long as a tie went to its winner.
+proof fn levels_are_fair(
+  a: Leeway,
+  a_width: Int,
+  b: Leeway,
+  b_width: Int,
+  level: Level,
+  wins_tie: Bool,
+) {
+  require level <= top_level
+  require a_width <= a.width_at(level + 1), b.width_at(level) <= b_width
+  require wins_tie or a_width <= a.width_at(level) or b_width >= b.width_at(level + 1)
+
+  claim are_fair(a, a_width, b, b_width, wins_tie)
+
+  a_gain = a_width - 1 - a.start
+  b_gain = b_width - b.start
+  if a_gain >= 0 and b_gain >= 0 and b_width < b.most {
+    prove level >= 0
+    if wins_tie {
+      gains_in_one_level_tie(a_gain, a.share, b_gain, b.share, level)
+    } else if a_width <= a.width_at(level) {
+      earlier_gain_is_less(a_gain, a.share, b_gain, b.share, level)
+    } else {
+      earlier_gain_is_less(a_gain, a.share, b_gain, b.share, level + 1)
+    }
+  }
+}
+
+proof fn earlier_gain_is_less(a_gain: Int, a_share: Int, b_gain: Int, b_share: Int, level: Int) {
+  require a_share >= 1, b_share >= 1
+  require a_gain * levels_per_pixel < level * a_share, b_gain * levels_per_pixel >= level * b_share
+
+  claim a_gain * b_share < b_gain * a_share
+
+  prove a_gain * levels_per_pixel * b_share < level * a_share * b_share
+  prove b_gain * levels_per_pixel * a_share >= level * b_share * a_share
+}
+
+// Levels are too fine for a greater gain / share to come in the same one as a lesser.
+proof fn gains_in_one_level_tie(a_gain: Int, a_share: Int, b_gain: Int, b_share: Int, level: Int) {
+  require 1 <= a_share <= largest_share, 1 <= b_share <= largest_share
+  require a_gain * levels_per_pixel < (level + 1) * a_share,
+    b_gain * levels_per_pixel >= level * b_share
+
+  claim a_gain * b_share <= b_gain * a_share
+
+  prove a_gain * levels_per_pixel * b_share < (level + 1) * a_share * b_share
+  prove b_gain * levels_per_pixel * a_share >= level * b_share * a_share
+  prove a_share * b_share <= levels_per_pixel
+}
+
+proof fn fair_leeways_take_turns(
+  columns: [ColumnState],
+  fitted: [Width?],
+  leeways: [Leeway],
+  order: [Int],
+  widths: [Width],
+) {
+  require fitted.size == columns.size, leeways.size == columns.size, widths.size == columns.size
+  require every index, state in columns { leeways[index] == leeway_of(state, fitted[index]) }
+  require is_permutation(order, range_list(0, columns.size))
+  require every later in 0..order.size {
+    every earlier in 0..later { not is_ahead(columns, order[later], order[earlier]) }
+  }
+
+  require every i, a in order {
+    every j, b in order {
+      are_fair(leeways[a], widths[a], leeways[b], widths[b], i < j)
+    }
+  }
+
+  claim every a in 0..columns.size {
+    every b in 0..columns.size {
+      fitted[a] is none or fitted[b] is none or take_turns(columns, a, widths[a], b, widths[b])
+    }
+  }
+
+  prove every a in order {
+    every b in order {
+      fitted[a] is none or fitted[b] is none or take_turns(columns, a, widths[a], b, widths[b])
+    }
+  }
+}
+
+// Flexing only adds to the widths that `fitting` gives, and never takes the table past its room.
+pub proof fn flexing_stays_within_room(
+  columns: [ColumnState],
+  widths: [Width?],
+  viewport: Int,
+  room: Int,
+) {
+  require are_final(columns, widths, viewport, room)
+
+  claim total(widths) <= room or total(widths) == fitting.total_width(columns, room)
+
+  if total(widths) > room {
+    sum_same(
+      range_list(0, columns.size),
+      index => width_or_zero(widths, index),
+      index => fitting.shown_width(columns, index, room),
+    )
+  }
+}
+
+pub proof fn none_gives_way_given_room(
+  columns: [ColumnState],
+  widths: [Width?],
+  viewport: Int,
+  room: Int,
+) {
+  require are_final(columns, widths, viewport, room)
+
+  spec has_room = columns.sum(state => state.wanted_width()) <= room
+  claim every index, state in columns {
+    if has_room and state.is_flexible() and widths.get(index) is some(some(width)) {
+      width >= state.wanted_width()
+    }
+  } by {
+    // If it had given way, no other would have filled, and there'd be room to spare.
+    if width_or_zero(widths, index) < wanted(columns, index) {
+      prove every other in 0..columns.size {
+        width_or_zero(widths, other) <= wanted(columns, other)
+      }
+
+      sum_is_less(
+        columns.size,
+        index,
+        other => width_or_zero(widths, other),
+        other => wanted(columns, other),
+      )
+    }
+  }
+}
+
+spec fn wanted(columns: [ColumnState], index: Int) -> Int {
+  if columns.get(index) is some(state) { state.wanted_width() } else { 0 }
+}
+
+proof fn sum_is_less(count: Int, at: Int, f: fn(Int) -> Int, g: fn(Int) -> Int) {
+  require 0 <= at < count, f(at) < g(at), every index in 0..count { f(index) <= g(index) }
+
+  claim range_list(0, count).sum(f) < range_list(0, count).sum(g)
+
+  sum_without(range_list(0, count), at, f)
+  sum_without(range_list(0, count), at, g)
+  sum_le(range_list(0, count).without(at), f, g)
+}
+
+// This supposes that the column at `index` got narrower, and shows that it can't have.
+pub proof fn widening_takes_nothing_away(
+  columns: [ColumnState],
+  before: [Width?],
+  after: [Width?],
+  narrow: Int,
+  wide: Int,
+  allowance: Int,
+  index: Int,
+) {
+  require narrow <= wide, allowance >= 0, 0 <= index < columns.size
+  require are_final(columns, before, narrow, narrow + allowance)
+  require are_final(columns, after, wide, wide + allowance)
+  require every other in 0..columns.size { (before[other] is none) == (after[other] is none) }
+
+  claim width_or_zero(after, index) >= width_or_zero(before, index)
+
+  if width_or_zero(after, index) < width_or_zero(before, index) {
+    room = narrow + allowance
+    prove columns[index].is_flexible() and total(before) <= room
+
+    // It hadn't given way entirely, so no column was squeezed.
+    sum_is_less(
+      columns.size,
+      index,
+      other => fitting.shown_width(columns, other, room),
+      other => width_or_zero(before, other),
+    )
+    prove every other in 0..columns.size {
+      if not columns[other].is_flexible() {
+        width_or_zero(after, other) <= width_or_zero(before, other)
+      }
+    } by {
+      fitting.only_a_full_table_is_squeezed(columns, other, room)
+    }
+
+    // No flexible one took its pixel, since only one of the two can be due it first.
+    prove every other in 0..columns.size {
+      if columns[other].is_flexible() {
+        width_or_zero(after, other) <= width_or_zero(before, other)
+      }
+    } by {
+      turns_are_never_reversed(
+        columns,
+        index,
+        width_or_zero(before, index),
+        width_or_zero(after, index),
+        other,
+        width_or_zero(before, other),
+        width_or_zero(after, other),
+      )
+    }
+
+    // So the table would have shrunk, and left room that the column could have had.
+    sum_is_less(
+      columns.size,
+      index,
+      other => width_or_zero(after, other),
+      other => width_or_zero(before, other),
+    )
+  }
+}
+
+proof fn turns_are_never_reversed(
+  columns: [ColumnState],
+  a: Int,
+  a_before: Int,
+  a_after: Int,
+  b: Int,
+  b_before: Int,
+  b_after: Int,
+) {
+  require 0 <= a < columns.size,
+    0 <= b < columns.size,
+    columns[a].is_flexible(),
+    columns[b].is_flexible()
+
+  claim if columns[a].reserved_width() <= a_after < a_before <= columns[a].declared.max_width
+      and columns[b].reserved_width() <= b_before < b_after <= columns[b].declared.max_width {
+    not (take_turns(columns, a, a_before, b, b_before)
+      and take_turns(columns, b, b_after, a, a_after))
+  }
+}
