@@ -230,6 +230,11 @@ pub fn Grid.layout(self, viewport: Width) -> Layout {
       }
   }
 
+  // These let a proof compare two layouts.
+  spec widths = layout.final_widths(@columns, @options, viewport)
+  claim flexing.are_final(@columns, widths, viewport, room)
+  claim every placed in result.table { placed.width == flexing.width_or_zero(widths, placed.index) }
+
   // Every pixel that flexible columns gain or give up is in the rules' order.
   claim every a in result.table {
     every b in result.table {

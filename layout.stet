@@ -106,6 +106,9 @@ internal fn final_widths(
 ) -> List<Width?> {
   proved require columns.size <= most_columns
 
+  claim never panics
+  claim terminates
+
   spec all_room = viewport + options.scroll_allowance
   claim flexing.are_final(columns, result, viewport, all_room)
   claim flexing.total(result) <= all_room

@@ -1,4 +1,4 @@
-// A rule that compares two layouts. This file is only here for its proof.
+// Rules that compare two layouts. This file is only here for their proofs.
 
 import ./datagrid { Grid, Width }
 
@@ -10,6 +10,23 @@ pub proof fn narrowing_never_brings_a_column_back(grid: Grid, wide: Width, narro
       every hidden in before.detail {
         after.detail.any(still => still.id == hidden.id)
           and not after.table.any(placed => placed.id == hidden.id)
+      }
+    }
+  }
+}
+
+pub proof fn widening_never_narrows_a_column(grid: Grid, narrow: Width, wide: Width) {
+  require narrow <= wide
+
+  claim if grid.layout(narrow) returns before {
+    if grid.layout(wide) returns after {
+      // No column has come back from the detail row.
+      if every now in after.table { before.table.any(was => was.id == now.id) } {
+        every was in before.table {
+          every now in after.table {
+            if now.id == was.id { now.width >= was.width }
+          }
+        }
       }
     }
   }

@@ -160,8 +160,34 @@ proof fn sum_is_less(count: Int, at: Int, f: fn(Int) -> Int, g: fn(Int) -> Int) 
   sum_le(range_list(0, count).without(at), f, g)
 }
 
-// This supposes that the column at `index` got narrower, and shows that it can't have.
+// If the same columns stay at two viewports, none is narrower at the wider one.
 pub proof fn widening_takes_nothing_away(
+  columns: [ColumnState],
+  before: [Width?],
+  after: [Width?],
+  narrow: Int,
+  narrow_room: Int,
+  wide: Int,
+  wide_room: Int,
+) {
+  about are_final(columns, before, narrow, narrow_room), are_final(columns, after, wide, wide_room)
+
+  require narrow <= wide, narrow_room - narrow == wide_room - wide, narrow <= narrow_room
+  require are_final(columns, before, narrow, narrow_room),
+    are_final(columns, after, wide, wide_room)
+  require every index in 0..columns.size {
+    fitting.stays(columns, index, narrow_room) == fitting.stays(columns, index, wide_room)
+  }
+
+  claim every index in 0..columns.size {
+    width_or_zero(after, index) >= width_or_zero(before, index)
+  } by {
+    column_is_no_narrower(columns, before, after, narrow, wide, narrow_room - narrow, index)
+  }
+}
+
+// This supposes that the column at `index` got narrower, and shows that it can't have.
+proof fn column_is_no_narrower(
   columns: [ColumnState],
   before: [Width?],
   after: [Width?],
