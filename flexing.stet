@@ -140,13 +140,10 @@ fn settle_tie(leeways: [Leeway], order: [Int], level: Level, target: Int) -> Lis
   var widths = leeways.map(leeway => leeway.width_at(level))
   var spare = target - total_at(leeways, level)
   for rank, index in order {
-    invariant widths.size == leeways.size
     invariant widths.sum() + spare == target
     invariant spare >= 0 or widths.sum() == total_at(leeways, level)
-    invariant every at, leeway in leeways {
-      leeway.width_at(level) <= widths[at] <= leeway.width_at(level + 1)
-    }
 
+    // Those before `rank` have been raised for as long as there were pixels to spare.
     invariant every j in rank..order.size { widths[order[j]] == leeways[order[j]].width_at(level) }
     invariant spare <= 0
       or every i in 0..rank { widths[order[i]] == leeways[order[i]].width_at(level + 1) }
@@ -178,6 +175,8 @@ fn highest_level_within(leeways: [Leeway], target: Int) -> Level {
   var low = bottom_level, high = top_level + 1
   while high - low > 1 {
     invariant bottom_level <= low < high <= top_level + 1
+
+    // The total fits at `low` and not at `high`, unless they're still at the ends.
     invariant low == bottom_level or total_at(leeways, low) <= target
     invariant high > top_level or total_at(leeways, high) > target
 

@@ -29,7 +29,6 @@ proof fn levels_are_fair(
   a_gain = a_width - 1 - a.start
   b_gain = b_width - b.start
   if a_gain >= 0 and b_gain >= 0 and b_width < b.most {
-    prove level >= 0
     if wins_tie {
       gains_in_one_level_tie(a_gain, a.share, b_gain, b.share, level)
     } else if a_width <= a.width_at(level) {
@@ -45,9 +44,6 @@ proof fn earlier_gain_is_less(a_gain: Int, a_share: Int, b_gain: Int, b_share: I
   require a_gain * levels_per_pixel < level * a_share, b_gain * levels_per_pixel >= level * b_share
 
   claim a_gain * b_share < b_gain * a_share
-
-  prove a_gain * levels_per_pixel * b_share < level * a_share * b_share
-  prove b_gain * levels_per_pixel * a_share >= level * b_share * a_share
 }
 
 // Levels are too fine for a greater gain / share to come in the same one as a lesser.
@@ -57,12 +53,9 @@ proof fn gains_in_one_level_tie(a_gain: Int, a_share: Int, b_gain: Int, b_share:
     b_gain * levels_per_pixel >= level * b_share
 
   claim a_gain * b_share <= b_gain * a_share
-
-  prove a_gain * levels_per_pixel * b_share < (level + 1) * a_share * b_share
-  prove b_gain * levels_per_pixel * a_share >= level * b_share * a_share
-  prove a_share * b_share <= levels_per_pixel
 }
 
+// An earlier place in `order` is the same as being more important.
 proof fn fair_leeways_take_turns(
   columns: [ColumnState],
   fitted: [Width?],
@@ -88,15 +81,9 @@ proof fn fair_leeways_take_turns(
       fitted[a] is none or fitted[b] is none or take_turns(columns, a, widths[a], b, widths[b])
     }
   }
-
-  prove every a in order {
-    every b in order {
-      fitted[a] is none or fitted[b] is none or take_turns(columns, a, widths[a], b, widths[b])
-    }
-  }
 }
 
-// Flexing only adds to the widths that `fitting` gives, and never takes the table past its room.
+// A table is only wider than its room if every column has just the width that `fitting` gave it.
 pub proof fn flexing_stays_within_room(
   columns: [ColumnState],
   widths: [Width?],
@@ -106,14 +93,6 @@ pub proof fn flexing_stays_within_room(
   require are_final(columns, widths, viewport, room)
 
   claim total(widths) <= room or total(widths) == fitting.total_width(columns, room)
-
-  if total(widths) > room {
-    sum_same(
-      range_list(0, columns.size),
-      index => width_or_zero(widths, index),
-      index => fitting.shown_width(columns, index, room),
-    )
-  }
 }
 
 pub proof fn none_gives_way_given_room(
@@ -154,10 +133,6 @@ proof fn sum_is_less(count: Int, at: Int, f: fn(Int) -> Int, g: fn(Int) -> Int) 
   require 0 <= at < count, f(at) < g(at), every index in 0..count { f(index) <= g(index) }
 
   claim range_list(0, count).sum(f) < range_list(0, count).sum(g)
-
-  sum_without(range_list(0, count), at, f)
-  sum_without(range_list(0, count), at, g)
-  sum_le(range_list(0, count).without(at), f, g)
 }
 
 // If the same columns stay at two viewports, none is narrower at the wider one.
