@@ -1,8 +1,9 @@
 # datagrid
 
 A Stet package that manages the widths of an interactive table's columns. It fits them to typical
-content, keeps widths that were set by hand, pins columns, spans grouped headers, and moves the
-least important columns to a detail row as room shrinks. You measure the cells and do the drawing.
+content, flexes them with the window, keeps widths that were set by hand, pins columns, spans
+grouped headers, and moves the least important columns to a detail row as room shrinks. You measure
+the cells and do the drawing.
 
 Add it with `stet add DIR ui/datagrid`, where DIR is this folder.
 
@@ -12,7 +13,7 @@ import ui/datagrid { Column, Grid }
 fn main() {
   var grid = Grid([
     Column { id: "order", always_shown: true, pin: :left },
-    Column { id: "name", priority: 2, min_width: 100, groups: ["Customer"] },
+    Column { id: "name", priority: 2, min_width: 100, share: 1, groups: ["Customer"] },
     Column { id: "city", priority: 1, min_width: 80, groups: ["Customer"] },
   ])
 
@@ -20,7 +21,7 @@ fn main() {
   grid.set_samples("name", [140, 155, 900, 150])  // The 900 is an outlier.
   grid.resize("city", 200)  // The user dragged this one.
 
-  for viewport in [1280, 280] {
+  for viewport in [1280, 400, 240] {
     layout = grid.layout(viewport)
     for seen in layout.view(0).columns {
       Console.print("{seen.column.id} is at {seen.frame.x}, and {seen.column.width} wide")
@@ -31,8 +32,9 @@ fn main() {
 }
 ```
 
-At 1280 the columns are 64, 155 and 200 wide, and at 280 the city is in the detail row.
-demo/main.stet draws a whole table in text, with headers and scrolling.
+The name's content needs 155, but it has a share, so it flexes. At 1280 the columns are 64, 1016 and
+200 wide, at 400 the name gives way to 136, and at 240 the city is in the detail row.
+demo/main.stet draws a whole table in text, with headers, scrolling and flexible columns.
 
 ## Calls
 
@@ -40,7 +42,7 @@ Widths are whole pixels, or any other unit that you use throughout, up to 2^32 -
 
 | Call | What it does |
 |-|-|
-| `Grid(columns, options)` | Fails with `InvalidColumn` on a repeated id or impossible limits. |
+| `Grid(columns, options)` | Fails with `InvalidColumn` on a repeated id, impossible limits or a share that's out of range. |
 | `set_samples(id, cells)` | Fits a column to these cell widths, padding included. Pass 0 for an empty cell. |
 | `resize(id, width)` | Sets a width by hand. It stops at the column's limits. |
 | `manual_width(id)`, `reset_width(id)` | Read that width, as for saving it, or forget it. |
@@ -58,6 +60,7 @@ A call with an id that wasn't declared fails with `UnknownColumn`, and changes n
 | `header_width` | 0 | The room that its title needs. |
 | `pin` | none | The side where it stays while the others scroll. |
 | `groups` | none | The labels of the headers above it, outermost first. |
+| `share` | 0 | From 0 to 1,000. Above 0, the column is *flexible* while it has no width set by hand. |
 
 | `Options` | Default | Meaning |
 |-|-|-|
@@ -68,15 +71,24 @@ A call with an id that wasn't declared fails with `UnknownColumn`, and changes n
 
 - **Content.** A column wants room for its header and its widest cell that isn't an outlier. An
   outlier is among the widest tenth of the cells, and over 1.5 times as wide as any of the rest.
-- **Shrinking.** The least important column narrows to its minimum and then moves to the detail row,
-  and then the next one does. The most important column always stays.
-- **Dragging.** A width set by hand is never squeezed. Widening a column can push less important
-  ones out, and after that the table scrolls. The column itself stays as long as its `min_width`
-  fits, so the table scrolls in a narrower window too, whatever the `scroll_allowance`.
+  Within the column's limits, that's its *natural width*.
+- **Filling.** Flexible columns start at their natural widths, and fill the viewport in proportion
+  to their shares, up to their maximums. Each pixel goes to the one whose gain divided by its share
+  is least, and of equals, to the most important. The scroll allowance is never filled.
+- **Giving way.** While the table is wider than the viewport and its allowance, the widest flexible
+  column loses a pixel, down to its minimum. Of equals, the least important does. One that's
+  `always_shown` never gives way.
+- **Shrinking.** When none can give way, the least important column narrows to its minimum and then
+  moves to the detail row, and then the next one does. The most important column always stays.
+- **Dragging.** A width set by hand is never squeezed. Widening a column makes flexible ones give
+  way and can push less important ones out, and after that the table scrolls. The column itself
+  stays as long as its `min_width` fits, so the table scrolls in a narrower window too, whatever the
+  `scroll_allowance`.
 - **Pins.** When pinned columns would leave too little to scroll in, the innermost ones scroll with
   the rest until there's room again. Their order doesn't change.
 
-With 16,384 columns, a layout takes about 3 ms and a view about 0.1 ms.
+With 16,384 columns, a layout takes about 2 ms, or 5 ms if they're flexible, at any viewport. A view
+takes about 0.1 ms.
 
 ## What's proved
 
@@ -89,7 +101,8 @@ viewport is from 0 to 2^32 - 1, and that there are at most 2^31 columns.
   you name, and leave the rest of it, the other columns and the options as they were.
 - `manual_width` returns that column's width. Only resizing or resetting that column changes it.
 - Those five fail just when the id wasn't declared, and then change nothing. `Grid` fails just on a
-  repeated id or impossible limits, and otherwise starts with no samples and no widths set by hand.
+  repeated id, impossible limits or a share outside 0 to 1,000, and otherwise starts with no samples
+  and no widths set by hand.
 - A failure holds the id at fault, and the right reason.
 - A column's content is as wide as the widest of its latest cells that isn't an outlier. That leaves
   at most a tenth of the filled cells wider, rounded up. However huge a tenth of them are, it's at
@@ -98,16 +111,26 @@ viewport is from 0 to 2^32 - 1, and that there are at most 2^31 columns.
 **A layout**
 - Each column is in the table or the detail row, exactly once.
 - A column that's hidden at one viewport is hidden at every narrower one.
+- As long as the same columns are in the table, a wider viewport never makes one of them narrower.
 - An `always_shown` column is never hidden. No other is hidden while a less important one is in the
   table, and the `always_shown` count as the most important.
+- Any other column stays just if it's the most important, or its minimum fits in the room that more
+  important ones leave. A flexible one takes up only its minimum there, unless it's `always_shown`.
 - Nothing is hidden or squeezed while there's room for it all, and if there are any columns, at
   least one is in the table.
 - The table only scrolls past its allowance if its least important column is `always_shown`, has a
   width that was set by hand, or is alone and at its minimum.
 - Resizing a column never moves that column into the detail row or out of it.
 - A column in the table is within its limits, and has exactly the width that was set by hand, if
-  any. Otherwise it has what its content and header need, as far as its limits allow. Unless it's
-  `always_shown`, that's cut to the room that more important columns leave, down to its minimum.
+  any. Any other that isn't flexible has its natural width. Unless it's `always_shown`, that's cut
+  to the room that more important columns leave, down to its minimum.
+- While a flexible column in the table is below its maximum, none of the viewport is left empty. No
+  column is stretched past its natural width by flexing in a table that scrolls.
+- A flexible column only gives way if the table takes up the viewport and its whole allowance, and
+  never if it's `always_shown`. Before the table scrolls any further, all that can give way are at
+  their minimums.
+- Flexible columns gain and lose their pixels in just the order that's given above, ties included,
+  and none fills while another gives way.
 - The table's columns lie side by side from offset 0, with no gap or overlap. Those that ask for the
   left come first and those for the right last. Each part, and the detail row, is in declared order.
 - Pinned columns leave the scrolling part its minimum width, or the whole viewport if that's less.
@@ -133,4 +156,6 @@ viewport is from 0 to 2^32 - 1, and that there are at most 2^31 columns.
   that's painted pixel by pixel.
 - Which side gets a pin when there's room for only one. Random sessions are compared with a plain
   model.
+- That flexible columns are quick to lay out, at the largest viewport and with 16,384 of them. A
+  script times them.
 - A failure's message, and the demo, by examples.
