@@ -69,9 +69,9 @@ A call with an id that wasn't declared fails with `UnknownColumn`, and changes n
 
 ## How it decides
 
-- **Content.** A column wants room for its header and its widest cell that isn't an outlier. An
-  outlier is among the widest tenth of the cells, and over 1.5 times as wide as any of the rest.
-  Within the column's limits, that's its *natural width*.
+- **Content.** A column's *natural width* has room for its header and its widest cell that isn't an
+  outlier, as far as its limits allow. An outlier is among the widest tenth of the cells, and over
+  1.5 times as wide as any of the rest.
 - **Filling.** Flexible columns start at their natural widths, and fill the viewport in proportion
   to their shares, up to their maximums. Each pixel goes to the one whose gain divided by its share
   is least, and of equals, to the most important. The scroll allowance is never filled.
