@@ -2,6 +2,7 @@
 
 part proofs/layout
 
+import ./button
 import ./column { ColumnState, Side, Width, most_columns, widest }
 import ./fitting
 import ./flexing { width_or_zero }
@@ -14,6 +15,8 @@ pub data Options {
   scroll_allowance: Width = 0,
   // How much of the viewport the pinned columns have to leave for the rest.
   min_scrolling_width: Width = 120,
+  // The room for the button that opens the detail row, while any column is in there.
+  button_width: Width = 0,
 }
 
 // A column in the table.
@@ -32,7 +35,8 @@ pub data Hidden {
 }
 
 pub type Layout {
-  pub readonly viewport: Width,
+  pub readonly viewport: Width,  // What's left for the columns. Any button starts here.
+  pub readonly button_width: Width,  // This is 0 while the detail row is empty.
   pub readonly table: List<Placed>,  // From left to right.
   pub readonly detail: List<Hidden>,  // In the order that they were declared.
   pub readonly header_rows: List<List<Span>>,  // The groups' headers, from the top row down.
@@ -70,15 +74,17 @@ pub fn Layout.view(self, scroll: Int) -> View {
   scrolling.view_at(self, scroll)
 }
 
-internal fn arrange(columns: [ColumnState], options: Options, viewport: Width) -> Layout {
+internal fn arrange(columns: [ColumnState], options: Options, window: Width) -> Layout {
   proved require columns.size <= most_columns
 
-  claim result.width == flexing.total(final_widths(columns, options, viewport))
+  claim result.width == flexing.total(final_widths(columns, options, result.viewport))
   claim every each in result.table {
-    final_widths(columns, options, viewport).get(each.index) is some(some(width))
+    final_widths(columns, options, result.viewport).get(each.index) is some(some(width))
       and each.width == width
   }
 
+  button_width = button.width_taken(columns, options, window)
+  viewport = window - button_width
   widths = final_widths(columns, options, viewport)
   var placed = place(columns, widths)
   pinning.pin_within(edit placed, columns, viewport - options.min_scrolling_width)
@@ -89,6 +95,7 @@ internal fn arrange(columns: [ColumnState], options: Options, viewport: Width) -
 
   Layout {
     viewport,
+    button_width,
     detail: detail_row(columns, widths),
     header_rows,
     width: placed.sum(each => each.width),

@@ -23,6 +23,9 @@ type Recipe {
   share: Small,
 }
 
+// The scroll allowance, the scrolling part's minimum and the button's width.
+type Limits = (Small, Small, Small)
+
 type Step = sample(u8, Cells) | resize(u8, Small) | reset(u8) | pin(u8, Side?)
 
 // What the user has said about one column.
@@ -55,9 +58,17 @@ fn without_shares(recipes: [Recipe]) -> List<Recipe> {
   recipes.map(recipe => Recipe { ..recipe, share: 0 })
 }
 
-fn play(recipes: [Recipe], limits: (Small, Small), steps: [Step]) -> Session {
+// Few would have no button either.
+fn with_and_without_button(limits: Limits) -> Limits { (limits.0, limits.1, each(limits.2, 0)) }
+
+fn play(recipes: [Recipe], limits: Limits, steps: [Step]) -> Session {
   columns = List.filled_by(min(recipes.size, 10), index => declare(index, recipes[index]))
-  options = Options { scroll_allowance: limits.0, min_scrolling_width: limits.1 }
+  options = Options {
+    scroll_allowance: limits.0,
+    min_scrolling_width: limits.1,
+    button_width: limits.2,
+  }
+
   var grid = Grid(columns, options), known = columns.map(column => Known { column })
   for step in steps {
     if known.is_empty() { break }
@@ -136,6 +147,11 @@ fn starting_widths(session: Session, viewport: Int) -> Map<Int, Int> {
   widths
 }
 
+fn expected_button(session: Session, viewport: Int) -> Int {
+  all_stay = starting_widths(session, viewport).size == session.known.size
+  if all_stay { 0 } else { min(session.options.button_width, viewport) }
+}
+
 fn Session.importance(self, index: Int) -> (Bool, Int, Int) {
   (@known[index].column.always_shown, @known[index].column.priority, -index)
 }
@@ -179,7 +195,10 @@ fn side_order(side: Side?) -> Int {
   }
 }
 
-fn check_columns(session: Session, layout: Layout) {
+fn check_columns(session: Session, layout: Layout, viewport: Int) {
+  expect layout.button_width == expected_button(session, viewport)
+  expect layout.viewport == viewport - layout.button_width
+
   expected = expected_widths(session, layout.viewport)
   all = List.filled_by(session.known.size, index => index)
   order = all
@@ -265,12 +284,8 @@ fn check_headers(session: Session, layout: Layout) {
   }
 }
 
-test "every layout follows the rules" (
-  recipes: List<Recipe>,
-  limits: (Small, Small),
-  steps: List<Step>,
-) {
-  session = play(each(recipes, without_shares(recipes)), limits, steps)
+test "every layout follows the rules" (recipes: List<Recipe>, limits: Limits, steps: List<Step>) {
+  session = play(each(recipes, without_shares(recipes)), with_and_without_button(limits), steps)
   for known in session.known {
     width = session.grid.manual_width(known.column.id)
     expect width.map(it => Int(it)) == known.manual.map(_ => known.wanted())
@@ -278,7 +293,7 @@ test "every layout follows the rules" (
 
   for viewport in 0..=widest_viewport {
     layout = session.grid.layout(viewport)
-    check_columns(session, layout)
+    check_columns(session, layout, viewport)
     check_pins(session, layout)
     check_headers(session, layout)
   }
@@ -287,10 +302,10 @@ test "every layout follows the rules" (
 // This doesn't use the model, so it would also catch a fault in the rules themselves.
 test "widening a window leaves no gap, and takes nothing away" (
   recipes: List<Recipe>,
-  limits: (Small, Small),
+  limits: Limits,
   steps: List<Step>,
 ) {
-  session = play(recipes, limits, steps)
+  session = play(recipes, with_and_without_button(limits), steps)
   for viewport in 1..=widest_viewport {
     before = session.grid.layout(viewport - 1)
     layout = session.grid.layout(viewport)
@@ -299,7 +314,7 @@ test "widening a window leaves no gap, and takes nothing away" (
     for position, placed in layout.table {
       known = session.known[placed.index]
       can_grow = known.is_flexible() and placed.width < known.column.max_width
-      if can_grow { expect layout.width >= viewport }
+      if can_grow { expect layout.width + layout.button_width >= viewport }
       if layout.max_scroll() > 0 { expect placed.width <= known.wanted() }
       if layout.detail == before.detail { expect placed.width >= before.table[position].width }
     }
@@ -321,7 +336,7 @@ test "columns of any share flex by the rules at a real window's size" (
 
   known = columns.map(column => Known { column })
   session = Session { grid: Grid(columns), known, options: Options {} }
-  check_columns(session, session.grid.layout(viewport))
+  check_columns(session, session.grid.layout(viewport), viewport)
 }
 
 // Paints the viewport one pixel at a time, with the pinned columns on top. Each pixel holds the
@@ -346,12 +361,14 @@ type Viewport = Int where 0 <= it <= widest_viewport
 
 test "a view has just the pixels that a screen would show" (
   recipes: List<Recipe>,
-  limits: (Small, Small),
+  limits: Limits,
   steps: List<Step>,
   viewport: Viewport,
 ) {
-  layout = play(each(recipes, without_shares(recipes)), limits, steps).grid.layout(viewport)
-  for scroll in 0..=max(layout.width - viewport, 0) {
+  session = play(each(recipes, without_shares(recipes)), with_and_without_button(limits), steps)
+  layout = session.grid.layout(viewport)
+  left = viewport - expected_button(session, viewport)
+  for scroll in 0..=max(layout.width - left, 0) {
     view = layout.view(scroll)
     var screen = List<(Int, Int)>()
     for seen in view.columns {
@@ -361,10 +378,11 @@ test "a view has just the pixels that a screen would show" (
     }
 
     expect view.scroll == scroll and screen == paint(layout, scroll)
+    expect screen.size <= left
 
     // The pinned columns leave the scrolling part its minimum on screen.
     pinned = screen.count(pixel => layout.table[pixel.0].pin is not none)
-    expect viewport - pinned >= min(limits.1, viewport)
+    expect left - pinned >= min(limits.1, left)
 
     // A span is in sight exactly where its columns are.
     expect view.header_rows.size == layout.header_rows.size
