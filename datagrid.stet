@@ -5,6 +5,7 @@ pub module
 
 must not panic
 
+import ./button
 import ./column { ColumnState, largest_share, most_columns }
 import ./content
 import ./fitting
@@ -231,7 +232,7 @@ pub fn Grid.layout(self, viewport: Width) -> Layout {
   }
 
   // These let a proof compare two layouts.
-  spec widths = layout.final_widths(@columns, @options, viewport)
+  spec widths = layout.final_widths(@columns, button.divide(@columns, @options, viewport))
   claim flexing.are_final(@columns, widths, viewport, room)
   claim every placed in result.table { placed.width == flexing.width_or_zero(widths, placed.index) }
 

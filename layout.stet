@@ -2,7 +2,7 @@
 
 part proofs/layout
 
-import ./button
+import ./button { Space }
 import ./column { ColumnState, Side, Width, most_columns, widest }
 import ./fitting
 import ./flexing { width_or_zero }
@@ -77,25 +77,24 @@ pub fn Layout.view(self, scroll: Int) -> View {
 internal fn arrange(columns: [ColumnState], options: Options, window: Width) -> Layout {
   proved require columns.size <= most_columns
 
-  claim result.width == flexing.total(final_widths(columns, options, result.viewport))
+  spec final = final_widths(columns, button.divide(columns, options, window))
+  claim result.width == flexing.total(final)
   claim every each in result.table {
-    final_widths(columns, options, result.viewport).get(each.index) is some(some(width))
-      and each.width == width
+    final.get(each.index) is some(some(width)) and each.width == width
   }
 
-  button_width = button.width_taken(columns, options, window)
-  viewport = window - button_width
-  widths = final_widths(columns, options, viewport)
+  space = button.divide(columns, options, window)
+  widths = final_widths(columns, space)
   var placed = place(columns, widths)
-  pinning.pin_within(edit placed, columns, viewport - options.min_scrolling_width)
+  pinning.pin_within(edit placed, columns, space.viewport - options.min_scrolling_width)
   header_rows = headers.header_rows(placed, columns)
 
   proof parts_follow_pins(placed)
   proof spans_follow_columns(header_rows, placed, columns)
 
   Layout {
-    viewport,
-    button_width,
+    viewport: space.viewport,
+    button_width: space.button_width,
     detail: detail_row(columns, widths),
     header_rows,
     width: placed.sum(each => each.width),
@@ -106,18 +105,14 @@ internal fn arrange(columns: [ColumnState], options: Options, window: Width) -> 
 }
 
 // Returns a width for each column, or none if it goes to the detail row.
-internal fn final_widths(
-  columns: [ColumnState],
-  options: Options,
-  viewport: Width,
-) -> List<Width?> {
+internal fn final_widths(columns: [ColumnState], space: Space) -> List<Width?> {
   proved require columns.size <= most_columns
 
   claim never panics
   claim terminates
 
-  spec all_room = viewport + options.scroll_allowance
-  claim flexing.are_final(columns, result, viewport, all_room)
+  spec all_room = space.room
+  claim flexing.are_final(columns, result, space.viewport, all_room)
   claim flexing.total(result) <= all_room
     or flexing.total(result) == fitting.total_width(columns, all_room)
   claim if columns.sum(state => state.wanted_width()) <= all_room {
@@ -128,8 +123,8 @@ internal fn final_widths(
     }
   }
 
-  room = viewport + options.scroll_allowance
-  widths = flexing.flex(columns, fitting.fit(columns, room), viewport, room)
+  Space { viewport, room, fitting_room, .. } = space
+  widths = flexing.flex(columns, fitting.fit(columns, fitting_room), viewport, room)
   proof flexing.flexing_stays_within_room(columns, widths, viewport, room)
   proof flexing.none_gives_way_given_room(columns, widths, viewport, room)
   widths

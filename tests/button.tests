@@ -95,3 +95,48 @@ test "the button may be as wide as the largest viewport" {
   layout = Grid([huge, c], Options { button_width: widest }).layout(widest)
   expect summary(layout) == ("huge:4294967295", "c", 0, widest)
 }
+
+// These have no shares, and fill a viewport of 300 with the last two at their minimums.
+fn tight_grid() -> Grid {
+  Grid([rigid_a, Column { ..rigid_b, header_width: 60 }, Column { ..c, min_width: 40 }], options)
+}
+
+test "the button that a drag brings in doesn't hide the dragged column" {
+  var grid = tight_grid()
+  expect summary(grid.layout(300)) == ("a:200 b:60 c:40", "", 300, 0)
+
+  grid.resize("b", 61)
+  layout = grid.layout(300)
+  expect summary(layout) == ("a:200 b:61", "c", 256, 44) and layout.max_scroll() == 5
+  expect layout.view(0).columns[1].frame == Frame { x: 200, start: 200, end: 256 }
+}
+
+test "the button hides a column that no drag at that viewport can have left in the table" {
+  var grid = tight_grid()
+  grid.resize("b", each(60, 61, 900))
+  expect summary(grid.layout(299)) == ("a:200", "b c", 255, 44)
+}
+
+test "a column that only stays for another's drag can be dragged too" {
+  thin = Column { id: "b", min_width: 10 }
+  var grid = Grid([rigid_a, thin, Column { ..thin, id: "c" }, Column { ..thin, id: "d" }], options)
+  grid.resize("c", 30)
+  expect summary(grid.layout(230)) == ("a:200 b:10 c:30", "d", 186, 44)
+
+  grid.resize("b", 11)
+  expect summary(grid.layout(230)) == ("a:200 b:11", "c d", 186, 44)
+}
+
+test "flexible columns give way to a dragged one that stays beside the button" {
+  var grid = Grid([a, b, Column { ..c, min_width: 40 }], options)
+  grid.resize("b", 61)
+  expect summary(grid.layout(180)) == ("a:80 b:61", "c", 136, 44)
+}
+
+test "narrowing a column that only the button hid can make room for them all" {
+  var grid = Grid([rigid_a, rigid_b, Column { ..c, min_width: 40 }], options)
+  expect summary(grid.layout(300)) == ("a:200", "b c", 256, 44)
+
+  grid.resize("b", 60)
+  expect summary(grid.layout(300)) == ("a:200 b:60 c:40", "", 300, 0)
+}

@@ -121,9 +121,9 @@ fn Known.counted(self) -> Int {
   if @is_flexible() and not @column.always_shown { @column.min_width } else { @wanted() }
 }
 
-// Starts with every column, and squeezes or drops the least important until they fit. The flexible
-// ones that stay are at their natural widths.
-fn starting_widths(session: Session, viewport: Int) -> Map<Int, Int> {
+// Starts with every column, and squeezes or drops the least important until they fit, or it's one
+// of the `held`. The flexible ones that stay are at their natural widths.
+fn starting_widths(session: Session, viewport: Int, held: [Int] = []) -> Map<Int, Int> {
   known = session.known
   var widths = Map.of_pairs(List.filled_by(known.size, index => (index, known[index].wanted())))
   loop {
@@ -132,7 +132,7 @@ fn starting_widths(session: Session, viewport: Int) -> Map<Int, Int> {
     others = widths.keys().filter(index => index != least).sum(index => known[index].counted())
     left_over = viewport + session.options.scroll_allowance - others
     minimum = known[least].column.min_width
-    if left_over >= minimum or widths.size == 1 {
+    if left_over >= minimum or widths.size == 1 or held.has(least) {
       can_be_squeezed = known[least].manual is none and not known[least].is_flexible()
       if can_be_squeezed and left_over < known[least].wanted() {
         widths[least] = max(left_over, minimum)
@@ -156,11 +156,29 @@ fn Session.importance(self, index: Int) -> (Bool, Int, Int) {
   (@known[index].column.always_shown, @known[index].column.priority, -index)
 }
 
+// Whether drags could have led here from a table with nothing hidden, and this column be in one.
+fn could_be_in_a_drag(session: Session, index: Int, viewport: Int) -> Bool {
+  if session.known[index].manual is none { return false }
+
+  earlier = List.filled_by(session.known.size, other => {
+    known = session.known[other]
+    is_undone = known.manual is not none and session.importance(other) <= session.importance(index)
+    if is_undone { Known { ..known, manual: known.column.min_width } } else { known }
+  })
+
+  starting_widths(Session { ..session, known: earlier }, viewport).size == earlier.size
+}
+
 // Moves one pixel at a time.
-fn expected_widths(session: Session, viewport: Int) -> Map<Int, Int> {
+fn expected_widths(session: Session, window: Int) -> Map<Int, Int> {
   known = session.known
   natural = known.map(each => each.wanted())
-  var widths = starting_widths(session, viewport)
+  viewport = window - expected_button(session, window)
+  held = List
+    .filled_by(known.size, index => index)
+    .filter(index => could_be_in_a_drag(session, index, window))
+
+  var widths = starting_widths(session, viewport, held)
   flexible = widths.keys().filter(index => known[index].is_flexible())
 
   while widths.values().sum() > viewport + session.options.scroll_allowance {
@@ -199,7 +217,7 @@ fn check_columns(session: Session, layout: Layout, viewport: Int) {
   expect layout.button_width == expected_button(session, viewport)
   expect layout.viewport == viewport - layout.button_width
 
-  expected = expected_widths(session, layout.viewport)
+  expected = expected_widths(session, viewport)
   all = List.filled_by(session.known.size, index => index)
   order = all
     .filter(index => expected.has(index))
@@ -396,6 +414,28 @@ test "a view has just the pixels that a screen would show" (
       })
 
       expect view.header_rows[depth] == expected
+    }
+  }
+}
+
+// Like the test of widening, this doesn't use the model.
+test "no drag hides the column that's being dragged, or one that's more important" (
+  recipes: List<Recipe>,
+  limits: Limits,
+  steps: List<Step>,
+) {
+  session = play(recipes.first_items(5), limits, steps)
+  for index, known in session.known {
+    var dragged = copy session.grid
+    for width in [known.column.min_width, known.wanted() + 1, known.column.max_width] {
+      before = copy dragged
+      dragged.resize(known.column.id, width)
+      for viewport in 0..=widest_viewport {
+        if before.layout(viewport).table.any(placed => placed.index == index) {
+          detail = dragged.layout(viewport).detail
+          expect detail.all(entry => session.importance(entry.index) < session.importance(index))
+        }
+      }
     }
   }
 }
