@@ -1,6 +1,6 @@
 // Draws one table of orders at several widths. Here the unit of width is a character.
 
-import datagrid { Column, Frame, Grid, Options }
+import datagrid { Column, Frame, Grid, Layout, Options }
 
 const titles: List<Text> = ["Order", "Name", "City", "Item", "Note", "Total"]
 
@@ -19,6 +19,9 @@ const orders: List<List<Text>> = [
 
 // A cell has a border on its left, and a space on each side of its text.
 const padding = 3
+
+// It ends each row while any column is in the detail row.
+const button = "| + "
 
 fn declare(index: Int) -> Column {
   Column { id: titles[index], header_width: titles[index].size + padding, min_width: 8 }
@@ -60,6 +63,13 @@ fn draw_label(edit line: Text, label: Str, frame: Frame) {
   line.add("| {label}".pad_end(width).first_bytes(width))
 }
 
+// The button starts where the layout's viewport ends.
+fn draw_button(edit line: Text, text: Str, layout: Layout) {
+  if layout.button_width == 0 { return }
+  line = line.pad_end(layout.viewport)
+  line.add(text.pad_end(layout.button_width).first_bytes(layout.button_width))
+}
+
 fn draw(caption: Str, grid: Grid, viewport: Int, scroll: Int = 0) {
   layout = grid.layout(viewport)
   view = layout.view(scroll)
@@ -77,6 +87,7 @@ fn draw(caption: Str, grid: Grid, viewport: Int, scroll: Int = 0) {
       draw_cell(edit line, cells[seen.column.index], seen.column.width, seen.frame)
     }
 
+    draw_button(edit line, if number == 0 { "|" } else { button }, layout)
     Console.print("{line}|")
     if number > 0 and not layout.detail.is_empty() {
       for hidden in layout.detail { Console.print("    {hidden.id}: {cells[hidden.index]}") }
@@ -101,4 +112,8 @@ fn main() {
   draw("Flexible columns fill the monitor", flexible, 80)
   draw("They give way, so that all six fit", flexible, 56)
   draw("They make room for the city on the phone", flexible, 42)
+
+  with_button = order_grid(Options { min_scrolling_width: 12, button_width: button.size }, share: 1)
+  draw("No button while all six fit", with_button, 56)
+  draw("The button opens the detail row on the phone", with_button, 42)
 }

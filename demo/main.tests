@@ -24,3 +24,11 @@ test "the demo's flexible columns fill a monitor, give way, and make room on a p
   expect lines.has("| 1042  | Jun Sa~ | Sapporo | Booksh~ | Ring t~ | $180  |")
   expect lines.has("| 1042  | Jun ~ | Sapporo | Book~ | $180  |")
 }
+
+test "the demo draws the button at the right end, and only while a column is hidden" {
+  lines = drawn_lines()
+  monitor = lines.find("No button while all six fit, 56 wide") else panic("it's drawn")
+  expect lines[monitor + 4] == "| 1042  | Jun Sa~ | Sapporo | Booksh~ | Ring t~ | $180  |"
+  expect lines.has("| Order | Name     | Item     | Total |   |")
+  expect lines.has("| 1042  | Jun Sato | Bookshe~ | $180  | + |")
+}
