@@ -1,18 +1,20 @@
 // Times layouts of flexible columns. Moving one pixel at a time would miss these limits by far, and
 // they're loose enough for a slow or busy machine.
 
-import datagrid { Column, Grid, Width }
+import datagrid { Column, Grid, Options, Width }
 
 const monitor = 2560
 const largest_viewport = 4_294_967_295
 
-fn flexible_grid(count: Int) -> Grid {
-  Grid(List.filled_by(count, index => Column {
+fn flexible_grid(count: Int, options: Options = Options {}) -> Grid {
+  columns = List.filled_by(count, index => Column {
     id: "c{index}",
     priority: index * 7919 % 101,
     header_width: 60 + index * 31 % 200,
     share: 1 + index * 37 % 1000,
-  }))
+  })
+
+  Grid(columns, options)
 }
 
 // Returns the least time that this many layouts took, out of several tries.
@@ -21,7 +23,8 @@ fn time_layouts(grid: Grid, viewport: Width, count: Int) -> Duration {
   for _ in 0..20 {
     start = Clock.monotonic()
     for step in 0..count {
-      if grid.layout(viewport - step).width != viewport - step { panic("the table doesn't fit") }
+      layout = grid.layout(viewport - step)
+      if layout.width + layout.button_width != viewport - step { panic("the table doesn't fit") }
     }
 
     least = min(least, Clock.monotonic() - start)
@@ -41,5 +44,12 @@ fn main() -> u8 {
     time_layouts(many, viewport, 1) <= 100ms
   })
 
-  if is_steady and is_quick { 0 } else { 1 }
+  // At 660,000 there's a button, and the search for a dragged column passes thousands of them.
+  var dragged = flexible_grid(16_384, Options { button_width: 44 })
+  for index in 0..8192 { dragged.resize("c{index * 2}", 41) }
+  is_quick_with_button = [monitor, 660_000, largest_viewport].all(viewport => {
+    time_layouts(dragged, viewport, 1) <= 100ms
+  })
+
+  if is_steady and is_quick and is_quick_with_button { 0 } else { 1 }
 }
