@@ -5,6 +5,8 @@ pub module
 
 must not panic
 
+part proofs/datagrid
+
 import ./button
 import ./column { ColumnState, largest_share, most_columns }
 import ./content
@@ -133,15 +135,27 @@ pub fn Grid.resize(edit self, id: Str, width: Int) fails UnknownColumn {
     }
   }
 
-  // Dragging a column never moves that column into the detail row, or out of it.
+  // Dragging a column never moves that column into the detail row. It only moves it out if it was
+  // the button that hid it.
   claim every index, state in @columns {
     if state.declared.id == id {
-      every viewport: Width { @shows(index, viewport) == (old self).shows(index, viewport) }
+      every viewport: Width {
+        if (old self).shows(index, viewport) {
+          @shows(index, viewport)
+        } else {
+          not @shows(index, viewport) or (old self).shows_without_button(index, viewport)
+        }
+      }
     }
   }
 
   index = @index_of(id)
   @columns[index].manual_width = @columns[index].limited(width)
+  prove every viewport: Width {
+    if (old self).shows(index, viewport) { @shows(index, viewport) }
+  } by {
+    button.a_dragged_column_stays(old @columns, @columns, @options, index, viewport)
+  }
 }
 
 // Forgets a width that was set by hand, so that the column fits its content again.
@@ -187,10 +201,30 @@ pub fn Grid.set_pin(edit self, id: Str, side: Side?) fails UnknownColumn {
   @columns[index].declared.pin = side
 }
 
-// Lays the columns out in a viewport of the given width. Nothing is remembered between calls, so a
-// window that returns to a width returns to the same layout.
+// Lays the columns out in a viewport of the given width, less the button's if any is in the detail
+// row. Nothing is remembered between calls, so a window that returns to a width returns to the same
+// layout.
 pub fn Grid.layout(self, viewport: Width) -> Layout {
-  spec room = viewport + @options.scroll_allowance
+  spec left = viewport - button.width_taken(@columns, @options, viewport)
+  spec room = left + @options.scroll_allowance
+  spec fitting_room = button.fitting_room_in(@columns, @options, viewport)
+
+  // The button has its room just while a column is in the detail row.
+  claim result.button_width
+    == if result.detail.is_empty() { 0 } else { min(@options.button_width, viewport) }
+  claim result.viewport == left and left == viewport - result.button_width
+
+  // It never hides a column when all would have stayed without it.
+  claim result.detail.is_empty()
+    == every index in 0..@columns.size { @shows_without_button(index, viewport) }
+
+  // Nothing is drawn over it, wherever the table is scrolled to.
+  claim every scroll: Int {
+    if result.view(scroll) returns view {
+      view.columns.all(seen => seen.frame.end <= left)
+        and every row in view.header_rows { row.all(seen => seen.frame.end <= left) }
+    }
+  }
 
   // Every column is in exactly one place.
   claim every index in 0..@columns.size {
@@ -225,15 +259,16 @@ pub fn Grid.layout(self, viewport: Width) -> Layout {
       and placed.id == @columns[placed.index].declared.id
       and @columns[placed.index].allows(placed.width)
       and if @columns[placed.index].is_flexible() {
-        flexing.flexes_as_needed(@columns[placed.index], placed.width, result.width, viewport, room)
+        flexing.flexes_as_needed(@columns[placed.index], placed.width, result.width, left, room)
       } else {
-        placed.width == fitting.width_in(@columns, placed.index, room)
+        placed.width == fitting.width_in(@columns, placed.index, fitting_room)
       }
   }
 
   // These let a proof compare two layouts.
-  spec widths = layout.final_widths(@columns, button.divide(@columns, @options, viewport))
-  claim flexing.are_final(@columns, widths, viewport, room)
+  spec space = button.space_in(@columns, @options, viewport)
+  spec widths = layout.final_widths(@columns, space)
+  claim flexing.are_final(@columns, widths, space)
   claim every placed in result.table { placed.width == flexing.width_or_zero(widths, placed.index) }
 
   // Every pixel that flexible columns gain or give up is in the rules' order.
@@ -246,7 +281,7 @@ pub fn Grid.layout(self, viewport: Width) -> Layout {
   // No room is left empty that a flexible column could fill.
   claim every placed in result.table {
     state = @columns[placed.index]
-    if state.is_flexible() and placed.width < state.declared.max_width { result.width >= viewport }
+    if state.is_flexible() and placed.width < state.declared.max_width { result.width >= left }
   }
 
   // No column is stretched in a table that scrolls.
@@ -255,7 +290,7 @@ pub fn Grid.layout(self, viewport: Width) -> Layout {
   }
 
   // Nothing is hidden or squeezed while there's room for it all, and the table is never emptied.
-  claim if @columns.sum(state => state.wanted_width()) <= room {
+  claim if @columns.sum(state => state.wanted_width()) <= viewport + @options.scroll_allowance {
     every index in 0..@columns.size { result.table.any(placed => placed.index == index) }
       and every placed in result.table {
         state = @columns[placed.index]
@@ -290,30 +325,24 @@ pub fn Grid.layout(self, viewport: Width) -> Layout {
   }
 
   // A pin is only refused for lack of room.
-  claim pinning.has_no_room_for_more(
-    result.table,
-    @columns,
-    viewport - @options.min_scrolling_width,
-  )
+  claim pinning.has_no_room_for_more(result.table, @columns, left - @options.min_scrolling_width)
 
-  claim result.viewport == viewport
   claim result.width == result.table.sum(placed => placed.width)
 
   // The pinned columns leave the scrolling part its minimum, or else the whole viewport.
   spec pinned = result.table.sum(placed => if placed.pin is none { 0 } else { placed.width })
-  claim viewport - pinned >= min(@options.min_scrolling_width, viewport)
-  claim result.scrolling_width() == viewport - pinned
+  claim left - pinned >= min(@options.min_scrolling_width, left)
+  claim result.scrolling_width() == left - pinned
 
   // Less than the minimum is between them only if the whole table fits, so nothing has to scroll.
-  claim result.width - pinned >= min(@options.min_scrolling_width, viewport)
-    or result.width <= viewport
+  claim result.width - pinned >= min(@options.min_scrolling_width, left) or result.width <= left
 
   // They leave it on screen too, wherever the table is scrolled to. The scrolling columns are drawn
   // over at least that much of it, unless they're narrower than that all together.
   claim every scroll: Int {
     if result.view(scroll) returns view {
-      minimum = min(@options.min_scrolling_width, viewport)
-      viewport - scrolling.drawn_width(view.columns, pinned: true) >= minimum
+      minimum = min(@options.min_scrolling_width, left)
+      left - scrolling.drawn_width(view.columns, pinned: true) >= minimum
         and scrolling.drawn_width(view.columns, pinned: false)
           >= min(minimum, result.width - pinned)
     }
@@ -324,22 +353,27 @@ pub fn Grid.layout(self, viewport: Width) -> Layout {
       if fitting.is_ahead(@columns, a, b) and @shows(b, viewport) { @shows(a, viewport) }
     }
   } by {
-    fitting.more_important_columns_stay(@columns, a, b, room)
+    fitting.more_important_columns_stay(@columns, a, b, fitting_room)
   }
 
   prove every last in 0..@columns.size {
-    if fitting.is_last_to_stay(@columns, last, room) {
-      fitting.total_width(@columns, room)
-        == fitting.reserved_ahead(@columns, last) + fitting.width_in(@columns, last, room)
+    if fitting.is_last_to_stay(@columns, last, fitting_room) {
+      fitting.total_width(@columns, fitting_room)
+          == fitting.reserved_ahead(@columns, last) + fitting.width_in(@columns, last, fitting_room)
+        and (fitting_room == room
+          or @columns[last].declared.always_shown
+          or @columns[last].manual_width is not none)
     }
   } by {
-    fitting.only_the_last_is_squeezed(@columns, last, room)
+    fitting.only_the_last_is_squeezed(@columns, last, fitting_room)
+    button.only_a_drag_stretches_the_room(@columns, @options, viewport, last)
   }
 
-  proof fitting.some_column_stays(@columns, room)
-  proof fitting.all_stay_given_room(@columns, room)
+  proof button.hiding_is_decided_without_it(@columns, @options, viewport)
+  proof fitting.some_column_stays(@columns, fitting_room)
+  proof fitting.all_stay_given_room(@columns, viewport + @options.scroll_allowance)
 
-  layout.arrange(@columns, @options, viewport)
+  layout.arrange(@columns, @options, button.divide(@columns, @options, viewport))
 }
 
 fn Grid.index_of(self, id: Str) -> Size fails UnknownColumn {
@@ -358,6 +392,10 @@ spec fn Grid.is_unchanged_from(self, before: Grid, except: Str) -> Bool {
     }
 }
 
-spec fn Grid.shows(self, index: Int, viewport: Int) -> Bool {
+spec fn Grid.shows(self, index: Int, viewport: Width) -> Bool {
+  fitting.stays(@columns, index, button.fitting_room_in(@columns, @options, viewport))
+}
+
+spec fn Grid.shows_without_button(self, index: Int, viewport: Width) -> Bool {
   fitting.stays(@columns, index, viewport + @options.scroll_allowance)
 }

@@ -77,7 +77,7 @@ pub spec fn reserved_ahead(columns: [ColumnState], index: Int) -> Int {
   range_list(0, columns.size).sum(other => reserved_if_ahead(columns, other, index))
 }
 
-spec fn reserved_if_ahead(columns: [ColumnState], other: Int, index: Int) -> Int {
+pub spec fn reserved_if_ahead(columns: [ColumnState], other: Int, index: Int) -> Int {
   if is_ahead(columns, other, index) { reserved(columns, other) } else { 0 }
 }
 
@@ -88,6 +88,6 @@ pub spec fn is_ahead(columns: [ColumnState], a: Int, b: Int) -> Bool {
       > (Int(second.declared.always_shown), second.declared.priority, a)
 }
 
-spec fn reserved(columns: [ColumnState], index: Int) -> Int {
+pub spec fn reserved(columns: [ColumnState], index: Int) -> Int {
   if columns.get(index) is some(state) { state.reserved_width() } else { 0 }
 }

@@ -6,6 +6,7 @@
 
 part proofs/flexing
 
+import ./button { Space }
 import ./column { ColumnState, Width, by_importance, largest_share, most_columns, widest }
 import ./fitting { is_ahead }
 
@@ -200,16 +201,16 @@ fn Leeway.width_at(self, level: Level) -> Width {
 }
 
 // Whether these are the widths that the rules give, with none for a column in the detail row.
-pub spec fn are_final(columns: [ColumnState], widths: [Width?], viewport: Int, room: Int) -> Bool {
+pub spec fn are_final(columns: [ColumnState], widths: [Width?], space: Space) -> Bool {
   opaque
   widths.size == columns.size
     and every index, state in columns {
-      (widths[index] is not none) == fitting.stays(columns, index, room)
+      (widths[index] is not none) == fitting.stays(columns, index, space.fitting_room)
         and if widths[index] is some(width) {
           if state.is_flexible() {
-            flexes_as_needed(state, width, total(widths), viewport, room)
+            flexes_as_needed(state, width, total(widths), space.viewport, space.room)
           } else {
-            width == fitting.width_in(columns, index, room)
+            width == fitting.width_in(columns, index, space.fitting_room)
           }
         }
     }

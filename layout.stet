@@ -74,16 +74,15 @@ pub fn Layout.view(self, scroll: Int) -> View {
   scrolling.view_at(self, scroll)
 }
 
-internal fn arrange(columns: [ColumnState], options: Options, window: Width) -> Layout {
+internal fn arrange(columns: [ColumnState], options: Options, space: Space) -> Layout {
   proved require columns.size <= most_columns
 
-  spec final = final_widths(columns, button.divide(columns, options, window))
-  claim result.width == flexing.total(final)
+  claim result.detail.is_empty() == button.all_stay(columns, space.fitting_room)
+  claim result.width == flexing.total(final_widths(columns, space))
   claim every each in result.table {
-    final.get(each.index) is some(some(width)) and each.width == width
+    final_widths(columns, space).get(each.index) is some(some(width)) and each.width == width
   }
 
-  space = button.divide(columns, options, window)
   widths = final_widths(columns, space)
   var placed = place(columns, widths)
   pinning.pin_within(edit placed, columns, space.viewport - options.min_scrolling_width)
@@ -111,11 +110,10 @@ internal fn final_widths(columns: [ColumnState], space: Space) -> List<Width?> {
   claim never panics
   claim terminates
 
-  spec all_room = space.room
-  claim flexing.are_final(columns, result, space.viewport, all_room)
-  claim flexing.total(result) <= all_room
-    or flexing.total(result) == fitting.total_width(columns, all_room)
-  claim if columns.sum(state => state.wanted_width()) <= all_room {
+  claim flexing.are_final(columns, result, space)
+  claim flexing.total(result) <= space.room
+    or flexing.total(result) == fitting.total_width(columns, space.fitting_room)
+  claim if columns.sum(state => state.wanted_width()) <= space.room {
     every index, state in columns {
       if state.is_flexible() and result.get(index) is some(some(width)) {
         width >= state.wanted_width()
@@ -125,8 +123,8 @@ internal fn final_widths(columns: [ColumnState], space: Space) -> List<Width?> {
 
   Space { viewport, room, fitting_room, .. } = space
   widths = flexing.flex(columns, fitting.fit(columns, fitting_room), viewport, room)
-  proof flexing.flexing_stays_within_room(columns, widths, viewport, room)
-  proof flexing.none_gives_way_given_room(columns, widths, viewport, room)
+  proof flexing.flexing_stays_within_room(columns, widths, space)
+  proof flexing.none_gives_way_given_room(columns, widths, space)
   widths
 }
 
@@ -199,6 +197,7 @@ fn detail_row(columns: [ColumnState], widths: [Width?]) -> List<Hidden> {
   }
 
   claim every at in 1..result.size { result[at - 1].index < result[at].index }
+  claim result.is_empty() == every index in 0..columns.size { widths[index] is not none }
 
   var detail = List<Hidden>()
   for index, state in columns {
@@ -208,6 +207,7 @@ fn detail_row(columns: [ColumnState], widths: [Width?]) -> List<Hidden> {
     }
 
     invariant every each in detail { each.index < index }
+    invariant detail.is_empty() == every other in 0..index { widths[other] is not none }
 
     if widths[index] is none { detail.push(Hidden { id: state.declared.id, index }) }
   }

@@ -13,6 +13,9 @@ pub proof fn narrowing_never_brings_a_column_back(grid: Grid, wide: Width, narro
       }
     }
   }
+
+  datagrid.a_wider_window_leaves_no_less(grid, narrow, wide)
+  datagrid.hidden_columns_stay_hidden(grid, wide, narrow)
 }
 
 pub proof fn widening_never_narrows_a_column(grid: Grid, narrow: Width, wide: Width) {
@@ -30,4 +33,6 @@ pub proof fn widening_never_narrows_a_column(grid: Grid, narrow: Width, wide: Wi
       }
     }
   }
+
+  datagrid.the_same_columns_are_no_narrower(grid, narrow, wide)
 }

@@ -1,7 +1,7 @@
 part of fitting
 
 // In order of importance, the columns that are ahead of one are just those that come before it.
-proof fn sorted_prefix_is_ahead(columns: [ColumnState], order: [Int], rank: Int) {
+pub proof fn sorted_prefix_is_ahead(columns: [ColumnState], order: [Int], rank: Int) {
   require 0 <= rank < order.size, is_permutation(order, range_list(0, columns.size))
   require every later in 0..order.size {
     every earlier in 0..later { not is_ahead(columns, order[later], order[earlier]) }
@@ -17,6 +17,14 @@ proof fn sorted_prefix_is_ahead(columns: [ColumnState], order: [Int], rank: Int)
 pub proof fn more_important_columns_stay(columns: [ColumnState], a: Int, b: Int, room: Int) {
   claim if is_ahead(columns, a, b) and stays(columns, b, room) {
     stays(columns, a, room) and width_in(columns, a, room) == reserved(columns, a)
+  }
+
+  those_behind_have_more_ahead(columns, a, b)
+}
+
+pub proof fn those_behind_have_more_ahead(columns: [ColumnState], a: Int, b: Int) {
+  claim if is_ahead(columns, a, b) {
+    reserved_ahead(columns, a) + reserved(columns, a) <= reserved_ahead(columns, b)
   }
 
   if is_ahead(columns, a, b) {

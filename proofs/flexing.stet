@@ -84,26 +84,17 @@ proof fn fair_leeways_take_turns(
 }
 
 // A table is only wider than its room if every column has just the width that `fitting` gave it.
-pub proof fn flexing_stays_within_room(
-  columns: [ColumnState],
-  widths: [Width?],
-  viewport: Int,
-  room: Int,
-) {
-  require are_final(columns, widths, viewport, room)
+pub proof fn flexing_stays_within_room(columns: [ColumnState], widths: [Width?], space: Space) {
+  require are_final(columns, widths, space)
 
-  claim total(widths) <= room or total(widths) == fitting.total_width(columns, room)
+  claim total(widths) <= space.room
+    or total(widths) == fitting.total_width(columns, space.fitting_room)
 }
 
-pub proof fn none_gives_way_given_room(
-  columns: [ColumnState],
-  widths: [Width?],
-  viewport: Int,
-  room: Int,
-) {
-  require are_final(columns, widths, viewport, room)
+pub proof fn none_gives_way_given_room(columns: [ColumnState], widths: [Width?], space: Space) {
+  require are_final(columns, widths, space)
 
-  spec has_room = columns.sum(state => state.wanted_width()) <= room
+  spec has_room = columns.sum(state => state.wanted_width()) <= space.room
   claim every index, state in columns {
     if has_room and state.is_flexible() and widths.get(index) is some(some(width)) {
       width >= state.wanted_width()
@@ -135,29 +126,31 @@ proof fn sum_is_less(count: Int, at: Int, f: fn(Int) -> Int, g: fn(Int) -> Int) 
   claim range_list(0, count).sum(f) < range_list(0, count).sum(g)
 }
 
+pub spec fn is_within(narrow: Space, wide: Space) -> Bool {
+  narrow.viewport <= wide.viewport
+    and narrow.room <= wide.room
+    and narrow.fitting_room <= wide.fitting_room
+}
+
 // If the same columns stay at two viewports, none is narrower at the wider one.
 pub proof fn widening_takes_nothing_away(
   columns: [ColumnState],
   before: [Width?],
   after: [Width?],
-  narrow: Int,
-  narrow_room: Int,
-  wide: Int,
-  wide_room: Int,
+  narrow: Space,
+  wide: Space,
 ) {
-  about are_final(columns, before, narrow, narrow_room), are_final(columns, after, wide, wide_room)
-
-  require narrow <= wide, narrow_room - narrow == wide_room - wide, narrow <= narrow_room
-  require are_final(columns, before, narrow, narrow_room),
-    are_final(columns, after, wide, wide_room)
+  require is_within(narrow, wide)
+  require are_final(columns, before, narrow), are_final(columns, after, wide)
   require every index in 0..columns.size {
-    fitting.stays(columns, index, narrow_room) == fitting.stays(columns, index, wide_room)
+    fitting.stays(columns, index, narrow.fitting_room)
+      == fitting.stays(columns, index, wide.fitting_room)
   }
 
   claim every index in 0..columns.size {
     width_or_zero(after, index) >= width_or_zero(before, index)
   } by {
-    column_is_no_narrower(columns, before, after, narrow, wide, narrow_room - narrow, index)
+    column_is_no_narrower(columns, before, after, narrow, wide, index)
   }
 }
 
@@ -166,21 +159,19 @@ proof fn column_is_no_narrower(
   columns: [ColumnState],
   before: [Width?],
   after: [Width?],
-  narrow: Int,
-  wide: Int,
-  allowance: Int,
+  narrow: Space,
+  wide: Space,
   index: Int,
 ) {
-  require narrow <= wide, allowance >= 0, 0 <= index < columns.size
-  require are_final(columns, before, narrow, narrow + allowance)
-  require are_final(columns, after, wide, wide + allowance)
+  require is_within(narrow, wide), 0 <= index < columns.size
+  require are_final(columns, before, narrow), are_final(columns, after, wide)
   require every other in 0..columns.size { (before[other] is none) == (after[other] is none) }
 
   claim width_or_zero(after, index) >= width_or_zero(before, index)
 
   if width_or_zero(after, index) < width_or_zero(before, index) {
-    room = narrow + allowance
-    prove columns[index].is_flexible() and total(before) <= room
+    room = narrow.fitting_room
+    prove columns[index].is_flexible() and total(before) <= narrow.room
 
     // It hadn't given way entirely, so no column was squeezed.
     sum_is_less(
