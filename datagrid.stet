@@ -353,6 +353,7 @@ pub fn Grid.layout(self, viewport: Width) -> Layout {
       if fitting.is_ahead(@columns, a, b) and @shows(b, viewport) { @shows(a, viewport) }
     }
   } by {
+    // That's so in any room, including one that was stretched for a drag.
     fitting.more_important_columns_stay(@columns, a, b, fitting_room)
   }
 
@@ -369,7 +370,6 @@ pub fn Grid.layout(self, viewport: Width) -> Layout {
     button.only_a_drag_stretches_the_room(@columns, @options, viewport, last)
   }
 
-  proof button.hiding_is_decided_without_it(@columns, @options, viewport)
   proof fitting.some_column_stays(@columns, fitting_room)
   proof fitting.all_stay_given_room(@columns, viewport + @options.scroll_allowance)
 

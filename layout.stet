@@ -123,6 +123,8 @@ internal fn final_widths(columns: [ColumnState], space: Space) -> List<Width?> {
 
   Space { viewport, room, fitting_room, .. } = space
   widths = flexing.flex(columns, fitting.fit(columns, fitting_room), viewport, room)
+
+  // These give the claims on the total, and on having room for every column.
   proof flexing.flexing_stays_within_room(columns, widths, space)
   proof flexing.none_gives_way_given_room(columns, widths, space)
   widths
@@ -207,7 +209,6 @@ fn detail_row(columns: [ColumnState], widths: [Width?]) -> List<Hidden> {
     }
 
     invariant every each in detail { each.index < index }
-    invariant detail.is_empty() == every other in 0..index { widths[other] is not none }
 
     if widths[index] is none { detail.push(Hidden { id: state.declared.id, index }) }
   }

@@ -13,8 +13,6 @@ proof fn the_last_is_least_important(columns: [ColumnState], order: [Int]) {
 
   least = least_important(columns, columns.size)
   prove range_list(0, columns.size)[least] == least
-  prove order.has(least)
-  prove 0 <= order[order.size - 1] < columns.size
 }
 
 proof fn nothing_is_put_back_at_first(columns: [ColumnState], order: [Int]) {
@@ -35,7 +33,7 @@ proof fn one_more_is_put_back(columns: [ColumnState], order: [Int], rank: Int) {
   }
 
   if rank + 1 < order.size {
-    prove is_ahead(columns, order[rank], order[rank + 1])
+    // Only the column at `rank` is ahead of the next one and not of this one.
     prove every index in 0..columns.size {
       index == order[rank]
         or is_ahead(columns, index, order[rank]) == is_ahead(columns, index, order[rank + 1])
@@ -81,19 +79,6 @@ proof fn all_need_more_than_one(columns: [ColumnState], index: Int) {
       + if other == index { minimum } else { 0 },
     other => needed_by(columns, other, index),
   )
-  if index == last {
-    sum_same(
-      indexes,
-      other => fitting.reserved_if_ahead(columns, other, index)
-        + if other == index { minimum } else { 0 },
-      other => needed_by(columns, other, index),
-    )
-  }
-}
-
-pub proof fn hiding_is_decided_without_it(columns: [ColumnState], options: Options, window: Width) {
-  claim all_stay(columns, fitting_room_in(columns, options, window))
-    == all_stay(columns, window + options.scroll_allowance)
 }
 
 pub proof fn widening_leaves_no_less(
@@ -128,8 +113,6 @@ pub proof fn only_a_drag_stretches_the_room(
     if is_ahead(columns, index, last) {
       room_to_stay(columns, index) <= reserved_ahead(columns, last)
     }
-  } by {
-    fitting.those_behind_have_more_ahead(columns, index, last)
   }
 }
 

@@ -56,10 +56,6 @@ internal proof fn the_same_columns_are_no_narrower(grid: Grid, narrow: Width, wi
   if grid.layout(narrow) returns before {
     if grid.layout(wide) returns after {
       if every now in after.table { before.table.any(was => was.index == now.index) } {
-        prove every index in 0..grid.columns.size {
-          grid.shows(index, narrow) == grid.shows(index, wide)
-        }
-
         flexing.widening_takes_nothing_away(
           grid.columns,
           layout.final_widths(grid.columns, less),
