@@ -3,8 +3,8 @@
 ## Open questions
 - Should the button be able to hide the column that I'm dragging? The ticket would have it do so,
   and rule 5 says never, so rule 5 wins for now. Take a viewport of 300, and columns of 200, 60 and
-  40, the last two at their minimums. Dragging the second to 61 pushes the third out, and a button of
-  44 then leaves 56 for the second. It stays, and the table scrolls by 5.
+  40, the last two at their minimums. Dragging the second to 61 pushes the third out, and a button
+  of 44 then leaves 56 for the second. It stays, and the table scrolls by 5.
 
 ## Rules that must always hold
 1. Every column is in either the table or the detail row, never both.
@@ -20,8 +20,8 @@
    empty. No column is stretched past its natural width by flexing in a table that scrolls.
 9. As long as the same columns are in the table, widening the window never makes one of them
    narrower, even by a pixel.
-10. Whenever a column is in the detail row, the button has its room, and no column or header is drawn
-    over it at any scroll position.
+10. Whenever a column is in the detail row, the button has its room, and no column or header is
+    drawn over it at any scroll position.
 11. The button takes no room while the detail row is empty, and never hides a column when all would
     have stayed without it.
 
@@ -29,13 +29,13 @@
 - The button takes its width from the right end of the viewport, or the whole viewport if that's
   less. Rules 3 and 8, and those below, go by what's left. So a window that's a pixel too narrow for
   all the columns may lose several at once.
-- The button doesn't hide a column that I could be dragging. A grid isn't told when a drag ends, so
-  that's any column whose width was set by hand, if there'd be no button with it at its minimum, and
-  likewise the less important ones that were set by hand. More important columns stay with it, and
-  the table scrolls.
+- The button doesn't hide a column that I could be dragging, which README.md calls *kept for a
+  drag*. A grid isn't told when a drag ends, so the column also stays afterward, and when its width
+  is restored in a later session.
 - Resizing a column that only the button hid can bring it back, as when all the columns then fit.
 - Columns leave once their minimum doesn't fit in the viewport and `scroll_allowance`, except for
-  those that are `always_shown`, the most important one, and those that stay for a drag.
+  those that are `always_shown`, the most important one, and any that are kept for a drag or
+  rank above one.
 - A width set by hand stops at the column's limits. It doesn't keep the column in the table as the
   window narrows, and the column comes back from the detail row at that width.
 - A column that was widened by hand stays while its minimum fits. So the least important column,

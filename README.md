@@ -34,7 +34,8 @@ fn main() {
 
 The name's content needs 155, but it has a share, so it flexes. At 1280 the columns are 64, 1016 and
 200 wide, at 400 the name gives way to 136, and at 240 the city is in the detail row.
-demo/main.stet draws a whole table in text, with headers, scrolling and flexible columns.
+demo/main.stet draws a whole table in text, with headers, scrolling, flexible columns and the
+button that opens the detail row.
 
 ## Calls
 
@@ -47,7 +48,7 @@ Widths are whole pixels, or any other unit that you use throughout, up to 2^32 -
 | `resize(id, width)` | Sets a width by hand. It stops at the column's limits. |
 | `manual_width(id)`, `reset_width(id)` | Read that width, as for saving it, or forget it. |
 | `set_pin(id, side)` | Pins a column `:left` or `:right`, or unpins it with `none`. |
-| `layout(viewport)` | Returns the `table` with offsets and widths, the `detail` row and the `header_rows` of spans. Call it again after any change. |
+| `layout(viewport)` | Returns the `table` with offsets and widths, the `detail` row, the `header_rows` of spans, the `button_width` that's taken and the `viewport` that's left. Call it again after any change. |
 | `Layout.view(scroll)` | Returns the columns and spans in sight, each with its place on screen and the part that isn't cut off. |
 
 A call with an id that wasn't declared fails with `UnknownColumn`, and changes nothing.
@@ -66,6 +67,7 @@ A call with an id that wasn't declared fails with `UnknownColumn`, and changes n
 |-|-|-|
 | `min_scrolling_width` | 120 | What pinned columns have to leave of the viewport. |
 | `scroll_allowance` | 0 | How far the table may scroll before columns give way. |
+| `button_width` | 0 | The room for the button that opens the detail row, while any column is in there. |
 
 ## How it decides
 
@@ -86,9 +88,17 @@ A call with an id that wasn't declared fails with `UnknownColumn`, and changes n
   `scroll_allowance`.
 - **Pins.** When pinned columns would leave too little to scroll in, the innermost ones scroll with
   the rest until there's room again. Their order doesn't change.
+- **The button.** If a column would be in the detail row even without it, the button takes its width
+  from the right end of the viewport, or the whole viewport if that's less. Draw it from the layout's
+  `viewport`, which is what's left, and is what the rules above go by.
+- **Dragging beside the button.** A drag that brings the button in never hides the dragged column,
+  and the table scrolls instead. So a column whose width was set by hand is *kept for a drag* if
+  there'd be no button with it at its minimum, and likewise the less important ones that were set by
+  hand. The more important columns stay with it.
 
 With 16,384 columns, a layout takes about 2 ms, or 5 ms if they're flexible, at any viewport. A view
-takes about 0.1 ms.
+takes about 0.1 ms. With a `button_width`, a layout takes up to about 2.5 times as long, or 1.6 times
+if they're flexible.
 
 ## What's proved
 
@@ -108,6 +118,14 @@ viewport is from 0 to 2^32 - 1, and that there are at most 2^31 columns.
   at most a tenth of the filled cells wider, rounded up. However huge a tenth of them are, it's at
   most 1.5 times the widest of the others.
 
+**The button**
+- While a column is in the detail row, the button takes its width, or the whole viewport if that's
+  less. Otherwise it takes nothing. The layout's `viewport` is the rest.
+- No column or span is drawn over it.
+- The detail row is empty just if all the columns would stay without a button.
+
+Below, room and the viewport mean what the button leaves.
+
 **A layout**
 - Each column is in the table or the detail row, exactly once.
 - A column that's hidden at one viewport is hidden at every narrower one.
@@ -116,14 +134,17 @@ viewport is from 0 to 2^32 - 1, and that there are at most 2^31 columns.
   table, and the `always_shown` count as the most important.
 - Any other column stays just if it's the most important, or its minimum fits in the room that more
   important ones leave. A flexible one takes up only its minimum there, unless it's `always_shown`.
-- Nothing is hidden or squeezed while there's room for it all, and if there are any columns, at
-  least one is in the table.
+  If a column is kept for a drag, the room counts as at least enough for that one to stay.
+- Nothing is hidden or squeezed while there's room for it all without a button, and if there are any
+  columns, at least one is in the table.
 - The table only scrolls past its allowance if its least important column is `always_shown`, has a
   width that was set by hand, or is alone and at its minimum.
-- Resizing a column never moves that column into the detail row or out of it.
+- Resizing a column never moves that column into the detail row. It only moves it out if it was the
+  button that hid it.
 - A column in the table is within its limits, and has exactly the width that was set by hand, if
   any. Any other that isn't flexible has its natural width. Unless it's `always_shown`, that's cut
-  to the room that more important columns leave, down to its minimum.
+  to the room that more important columns leave, down to its minimum. That room is counted as for
+  staying, so a column ahead of one that's kept for a drag isn't cut.
 - While a flexible column in the table is below its maximum, none of the viewport is left empty. No
   column is stretched past its natural width by flexing in a table that scrolls.
 - A flexible column only gives way if the table takes up the viewport and its whole allowance, and
@@ -156,6 +177,6 @@ viewport is from 0 to 2^32 - 1, and that there are at most 2^31 columns.
   that's painted pixel by pixel.
 - Which side gets a pin when there's room for only one. Random sessions are compared with a plain
   model.
-- That flexible columns are quick to lay out, at the largest viewport and with 16,384 of them. A
-  script times them.
+- That flexible columns are quick to lay out, at the largest viewport and with 16,384 of them, with
+  or without a button. A script times them.
 - A failure's message, and the demo, by examples.
