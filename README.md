@@ -89,12 +89,13 @@ A call with an id that wasn't declared fails with `UnknownColumn`, and changes n
 - **Pins.** When pinned columns would leave too little to scroll in, the innermost ones scroll with
   the rest until there's room again. Their order doesn't change.
 - **The button.** If a column would be in the detail row even without it, the button takes its width
-  from the right end of the viewport, or the whole viewport if that's less. Draw it from the layout's
-  `viewport`, which is what's left, and is what the rules above go by.
-- **Dragging beside the button.** A drag that brings the button in never hides the dragged column,
-  and the table scrolls instead. So a column whose width was set by hand is *kept for a drag* if
-  there'd be no button with it at its minimum, and likewise the less important ones that were set by
-  hand. The more important columns stay with it.
+  from the right end of the viewport, or the whole viewport if that's less. Draw it from the
+  layout's `viewport`, which is what's left, and is what the rules above go by.
+- **Dragging beside the button.** A drag that brings the button in never moves the dragged column to
+  the detail row, and the table scrolls instead. To tell whether a column with a width set by hand
+  could be in such a drag, picture it at its minimum, along with any less important ones that were
+  set by hand. If there'd then be no button, the column is *kept for a drag*, even once the drag has
+  ended. It stays in the table, and so do the more important ones.
 
 With 16,384 columns, a layout takes about 2 ms, or 5 ms if they're flexible, at any viewport. A view
 takes about 0.1 ms. With a `button_width`, a layout takes up to about 2.5 times as long, or 1.6 times
@@ -102,9 +103,9 @@ if they're flexible.
 
 ## What's proved
 
-These hold for every grid, viewport and scroll position. No call panics, as long as Stet's standard
-library works as documented. Two things that you pass in are checked at run time: that a width or a
-viewport is from 0 to 2^32 - 1, and that there are at most 2^31 columns.
+These hold for every grid, viewport and scroll position, as long as Stet's standard library works as
+documented. A call only panics if you pass it more than 2^31 columns, or a width or a viewport
+that's negative or above 2^32 - 1. `resize` and `view` accept any number.
 
 **Calls**
 - `set_samples`, `resize`, `reset_width` and `set_pin` each make their one change to the column that
@@ -118,33 +119,38 @@ viewport is from 0 to 2^32 - 1, and that there are at most 2^31 columns.
   at most a tenth of the filled cells wider, rounded up. However huge a tenth of them are, it's at
   most 1.5 times the widest of the others.
 
+Below, the *window* is the width that you pass to `layout`, and the *viewport* is what the button
+leaves of it. The *room* is the viewport plus the scroll allowance. A *hidden* column is one in the
+detail row. One that's in the table may still be scrolled out of sight, even as it's dragged.
+
 **The button**
-- While a column is in the detail row, the button takes its width, or the whole viewport if that's
+- While a column is in the detail row, the button takes its width, or the whole window if that's
   less. Otherwise it takes nothing. The layout's `viewport` is the rest.
 - No column or span is drawn over it.
 - The detail row is empty just if all the columns would stay without a button.
 
-Below, room and the viewport mean what the button leaves.
-
-**A layout**
+**Which columns stay**
 - Each column is in the table or the detail row, exactly once.
-- A column that's hidden at one viewport is hidden at every narrower one.
-- As long as the same columns are in the table, a wider viewport never makes one of them narrower.
+- A column that's hidden in one window is hidden in every narrower one.
 - An `always_shown` column is never hidden. No other is hidden while a less important one is in the
   table, and the `always_shown` count as the most important.
 - Any other column stays just if it's the most important, or its minimum fits in the room that more
-  important ones leave. A flexible one takes up only its minimum there, unless it's `always_shown`.
-  If a column is kept for a drag, the room counts as at least enough for that one to stay.
-- Nothing is hidden or squeezed while there's room for it all without a button, and if there are any
-  columns, at least one is in the table.
+  important ones leave. Of those, a flexible one counts as its minimum, unless it's `always_shown`.
+- The one exception is a column that's kept for a drag. It stays even without room, and so do the
+  more important ones.
+- If there are any columns, at least one is in the table.
+- `resize` never hides the column that it resizes, and only brings it back if it was the button that
+  hid it. But `reset_width` and `set_samples` can hide their own column, by bringing the button in.
+
+**Widths**
+- A column in the table is within its limits. If its width was set by hand, it has exactly that.
+- Any other that isn't flexible has its natural width, cut to the room that more important columns
+  leave (counted as above), down to its minimum. It isn't cut if it's `always_shown`, or more
+  important than a column that's kept for a drag.
+- Nothing is hidden or squeezed while there's room for it all without a button.
+- As long as the same columns are in the table, a wider window never makes one of them narrower.
 - The table only scrolls past its allowance if its least important column is `always_shown`, has a
   width that was set by hand, or is alone and at its minimum.
-- Resizing a column never moves that column into the detail row. It only moves it out if it was the
-  button that hid it.
-- A column in the table is within its limits, and has exactly the width that was set by hand, if
-  any. Any other that isn't flexible has its natural width. Unless it's `always_shown`, that's cut
-  to the room that more important columns leave, down to its minimum. That room is counted as for
-  staying, so a column ahead of one that's kept for a drag isn't cut.
 - While a flexible column in the table is below its maximum, none of the viewport is left empty. No
   column is stretched past its natural width by flexing in a table that scrolls.
 - A flexible column only gives way if the table takes up the viewport and its whole allowance, and
@@ -152,13 +158,15 @@ Below, room and the viewport mean what the button leaves.
   their minimums.
 - Flexible columns gain and lose their pixels in just the order that's given above, ties included,
   and none fills while another gives way.
+
+**Order, pins and headers**
 - The table's columns lie side by side from offset 0, with no gap or overlap. Those that ask for the
   left come first and those for the right last. Each part, and the detail row, is in declared order.
 - Pinned columns leave the scrolling part its minimum width, or the whole viewport if that's less.
-  A column is only pinned to the side that it asked for, and only refused if it doesn't fit or a
+- The columns between the pinned ones only add up to less than that minimum if the whole table fits
+  the viewport. The rest of the minimum is then empty space past the table's right edge.
+- A column is only pinned to the side that it asked for, and only refused if it doesn't fit or a
   column further out was refused.
-- Less than that minimum is between the pinned columns only if the whole table fits the viewport.
-  The rest of the room is then past the table's right edge.
 - At every level of grouping, each run of neighbors with the same pin and the same groups down to
   that level has one span, with their label, offset and width. There are no other spans.
 
