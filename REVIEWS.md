@@ -37,3 +37,50 @@ listed from the most important, with no shares.
    5,000 wide, and so does one beside a single cell of 100.
 6. **A negative viewport panics.** A caller who takes padding off a collapsed container could pass
    one. `resize` and `view` accept any number, but `layout` doesn't.
+
+## 2027-01-07, a second look at the same code
+
+**No bug found.** The first review compared single layouts with the rules. This one changed one
+thing at a time and compared the answers, and tried odd text, misuse and JavaScript.
+
+### What I tried
+- 2,100,000 layouts of 30,000 small random grids, each beside the same one with a change to one
+  width, pin, priority or option, or to the window. Narrowing a column never hid another, and a
+  wider button never brought one back. Pins changed no width, saved widths restored the same layout,
+  and every pixel of the table could be scrolled to, given a viewport and a `min_scrolling_width`
+  above 0.
+- Ids and labels that are empty, differ only in case, spaces or how an accent is encoded, or hold a
+  NUL. Groups with gaps in their levels, and 10,000 levels of them. None was confused with another.
+- A caller built for JavaScript, as for a web page. Its 21,000 layouts and views matched the native
+  build's, with extreme widths, shares and priorities. There, a layout of 30 columns took under
+  0.2 ms, and one of 16,384 took 20 to 75 ms. README.md's times are for a native build, and held.
+- 131,072 columns with sorted, tied and random priorities, or with long ids and four levels of
+  groups. A layout took at most 0.3 s, and editing every column took 45 ms.
+- Callers that edit or forge a `Layout`, or reach into a `Grid`. None compiled.
+
+### For the owner to decide
+I saw each of these, and each follows README.md. They're numbered on from the first review's. The
+button is 44 wide, and columns are listed from the most important, with no shares unless I say so.
+
+7. **New samples for a hidden column can hide the one that's being dragged.** Columns of 200, 60, 16
+   and 16 fill 292, the last three at their minimums. Drag the second to 100, and it stays while the
+   last two leave. Give the third a sample of 17, as when more rows load, and the second leaves too.
+   Dragging it further doesn't bring it back. Rule 5 in NOTES.md says that the dragged column never
+   leaves, but that only holds while nothing else changes. This bears on the open question there.
+8. **Widening a column can bring another back, and then hide it again.** Take a column of 200 with a
+   minimum of 80, and one of 40 at its minimum. At 230, the second is hidden and the first is 186,
+   though both would fit if the second had the button's place. Drag the first from 186 to 187, or
+   just set it to 186, and the second returns and the button goes. At 191 they swap again.
+9. **Raising a column's priority can hide it.** Take a column of 200, one of 150 with a minimum of
+   60, and one of 40 at its minimum. At 300, all three stay if the second is the least important.
+   Rank it above the third, and both are in the detail row. With no button it would stay.
+10. **Narrowing a column by a pixel can make the table scroll a long way.** This is 4, reached by a
+    drag, and needs no button. At 259, a column of 200 is alone, and a hidden one has a minimum of 60
+    and was set to 900 by hand. Drag the first to 199, and the table scrolls by 840.
+11. **A dragged column's right edge may not follow the pointer.** At 1000, a flexible column is 800
+    and the one on its right is 200. Resize that to 250, and it grows to the left. A caller who takes
+    the width as the pointer's position less the column's `x` would add 50 more on each mouse event.
+    README.md could say to measure from where the drag began.
+12. **With a `min_scrolling_width` of 0, a column can be out of reach.** Pin a column of 200 in a
+    viewport of 200, with a scroll allowance of 500. Another of 100 is in the table, so it isn't in
+    the detail row, but no scroll position shows any of it.
