@@ -1,6 +1,16 @@
-// Rules that compare two layouts. This file is only here for their proofs.
+// Rules about the calls that a user makes. This file is only here for their proofs.
 
 import ./datagrid { Grid, Width }
+
+// A window's size and a scroll position are measured, so they may be any numbers.
+pub fn any_window_can_be_drawn(grid: Grid, viewport: Int, scroll: Int) -> Bool {
+  claim never panics
+  claim result
+
+  layout = grid.layout(viewport)
+  _ = layout.view(scroll)
+  layout.viewport + layout.button_width == viewport.clamp(0, 0xffff_ffff)
+}
 
 pub proof fn narrowing_never_brings_a_column_back(grid: Grid, wide: Width, narrow: Width) {
   require narrow <= wide
