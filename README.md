@@ -51,7 +51,8 @@ Widths are whole pixels, or any other unit that you use throughout, up to 2^32 -
 | `layout(viewport)` | Returns the `table` with offsets and widths, the `detail` row, the `header_rows` of spans, the `button_width` that's taken and the `viewport` that's left. Call it again after any change. |
 | `Layout.view(scroll)` | Returns the columns and spans in sight, each with its place on screen and the part that isn't cut off. |
 
-A call with an id that wasn't declared fails with `UnknownColumn`, and changes nothing.
+A call with an id that wasn't declared fails with `UnknownColumn`, and changes nothing. A viewport
+below 0 counts as 0, and one above the largest width counts as that width.
 
 | A `Column` has an `id`, and | Default | Meaning |
 |-|-|-|
@@ -104,8 +105,8 @@ if they're flexible.
 ## What's proved
 
 These hold for every grid, viewport and scroll position, as long as Stet's standard library works as
-documented. A call only panics if you pass it more than 2^31 columns, or a width or a viewport
-that's negative or above 2^32 - 1. `resize` and `view` accept any number.
+documented. A call only panics if you pass it more than 2^31 columns, or a cell, a limit or an
+option whose width is negative or above 2^32 - 1. `layout`, `resize` and `view` accept any number.
 
 **Calls**
 - `set_samples`, `resize`, `reset_width` and `set_pin` each make their one change to the column that
@@ -119,9 +120,10 @@ that's negative or above 2^32 - 1. `resize` and `view` accept any number.
   at most a tenth of the filled cells wider, rounded up. However huge a tenth of them are, it's at
   most 1.5 times the widest of the others.
 
-Below, the *window* is the width that you pass to `layout`, and the *viewport* is what the button
-leaves of it. The *room* is the viewport plus the scroll allowance. A *hidden* column is one in the
-detail row. One that's in the table may still be scrolled out of sight, even as it's dragged.
+Below, the *window* is the width that you pass to `layout`, brought within 0 to 2^32 - 1, and the
+*viewport* is what the button leaves of it. The *room* is the viewport plus the scroll allowance. A
+*hidden* column is one in the detail row. One that's in the table may still be scrolled out of
+sight, even as it's dragged.
 
 **The button**
 - While a column is in the detail row, the button takes its width, or the whole window if that's

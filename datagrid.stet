@@ -8,7 +8,7 @@ must not panic
 part proofs/datagrid
 
 import ./button
-import ./column { ColumnState, largest_share, most_columns }
+import ./column { ColumnState, largest_share, most_columns, widest }
 import ./content
 import ./fitting
 import ./flexing
@@ -203,20 +203,21 @@ pub fn Grid.set_pin(edit self, id: Str, side: Side?) fails UnknownColumn {
 
 // Lays the columns out in a viewport of the given width, less the button's if any is in the detail
 // row. Nothing is remembered between calls, so a window that returns to a width returns to the same
-// layout.
-pub fn Grid.layout(self, viewport: Width) -> Layout {
-  spec left = viewport - button.width_taken(@columns, @options, viewport)
+// layout. A viewport below 0 counts as 0, and one above the largest width as that width.
+pub fn Grid.layout(self, viewport: Int) -> Layout {
+  spec window = window_for(viewport)
+  spec left = window - button.width_taken(@columns, @options, window)
   spec room = left + @options.scroll_allowance
-  spec fitting_room = button.fitting_room_in(@columns, @options, viewport)
+  spec fitting_room = button.fitting_room_in(@columns, @options, window)
 
   // The button has its room just while a column is in the detail row.
   claim result.button_width
-    == if result.detail.is_empty() { 0 } else { min(@options.button_width, viewport) }
-  claim result.viewport == left and left == viewport - result.button_width
+    == if result.detail.is_empty() { 0 } else { min(@options.button_width, window) }
+  claim result.viewport == left and left == window - result.button_width
 
   // It never hides a column when all would have stayed without it.
   claim result.detail.is_empty()
-    == every index in 0..@columns.size { @shows_without_button(index, viewport) }
+    == every index in 0..@columns.size { @shows_without_button(index, window) }
 
   // Nothing is drawn over it, wherever the table is scrolled to.
   claim every scroll: Int {
@@ -234,8 +235,8 @@ pub fn Grid.layout(self, viewport: Width) -> Layout {
   }
 
   claim every index in 0..@columns.size {
-    result.table.any(placed => placed.index == index) == @shows(index, viewport)
-      and result.detail.any(hidden => hidden.index == index) != @shows(index, viewport)
+    result.table.any(placed => placed.index == index) == @shows(index, window)
+      and result.detail.any(hidden => hidden.index == index) != @shows(index, window)
   }
 
   // No column is hidden in favor of a less important one. Of equals, the last declared leaves
@@ -266,7 +267,7 @@ pub fn Grid.layout(self, viewport: Width) -> Layout {
   }
 
   // These let a proof compare two layouts.
-  spec space = button.space_in(@columns, @options, viewport)
+  spec space = button.space_in(@columns, @options, window)
   spec widths = layout.final_widths(@columns, space)
   claim flexing.are_final(@columns, widths, space)
   claim every placed in result.table { placed.width == flexing.width_or_zero(widths, placed.index) }
@@ -290,7 +291,7 @@ pub fn Grid.layout(self, viewport: Width) -> Layout {
   }
 
   // Nothing is hidden or squeezed while there's room for it all, and the table is never emptied.
-  claim if @columns.sum(state => state.wanted_width()) <= viewport + @options.scroll_allowance {
+  claim if @columns.sum(state => state.wanted_width()) <= window + @options.scroll_allowance {
     every index in 0..@columns.size { result.table.any(placed => placed.index == index) }
       and every placed in result.table {
         state = @columns[placed.index]
@@ -350,7 +351,7 @@ pub fn Grid.layout(self, viewport: Width) -> Layout {
 
   prove every a in 0..@columns.size {
     every b in 0..@columns.size {
-      if fitting.is_ahead(@columns, a, b) and @shows(b, viewport) { @shows(a, viewport) }
+      if fitting.is_ahead(@columns, a, b) and @shows(b, window) { @shows(a, window) }
     }
   } by {
     // That's so in any room, including one that was stretched for a drag.
@@ -367,18 +368,20 @@ pub fn Grid.layout(self, viewport: Width) -> Layout {
     }
   } by {
     fitting.only_the_last_is_squeezed(@columns, last, fitting_room)
-    button.only_a_drag_stretches_the_room(@columns, @options, viewport, last)
+    button.only_a_drag_stretches_the_room(@columns, @options, window, last)
   }
 
   proof fitting.some_column_stays(@columns, fitting_room)
-  proof fitting.all_stay_given_room(@columns, viewport + @options.scroll_allowance)
+  proof fitting.all_stay_given_room(@columns, window + @options.scroll_allowance)
 
-  layout.arrange(@columns, @options, button.divide(@columns, @options, viewport))
+  layout.arrange(@columns, @options, button.divide(@columns, @options, viewport.clamp(0, widest)))
 }
 
 fn Grid.index_of(self, id: Str) -> Size fails UnknownColumn {
   @index_by_id.get(id) else fail UnknownColumn { id }
 }
+
+spec fn window_for(viewport: Int) -> Width { min(max(viewport, 0), widest) }
 
 spec fn Grid.has_column(self, id: Str) -> Bool { @columns.any(state => state.declared.id == id) }
 

@@ -1,6 +1,6 @@
 // Rules about the calls that a user makes. This file is only here for their proofs.
 
-import ./datagrid { Grid, Width }
+import ./datagrid { Grid }
 
 // A window's size and a scroll position are measured, so they may be any numbers.
 pub fn any_window_can_be_drawn(grid: Grid, viewport: Int, scroll: Int) -> Bool {
@@ -12,7 +12,7 @@ pub fn any_window_can_be_drawn(grid: Grid, viewport: Int, scroll: Int) -> Bool {
   layout.viewport + layout.button_width == viewport.clamp(0, 0xffff_ffff)
 }
 
-pub proof fn narrowing_never_brings_a_column_back(grid: Grid, wide: Width, narrow: Width) {
+pub proof fn narrowing_never_brings_a_column_back(grid: Grid, wide: Int, narrow: Int) {
   require narrow <= wide
 
   claim if grid.layout(wide) returns before {
@@ -28,7 +28,7 @@ pub proof fn narrowing_never_brings_a_column_back(grid: Grid, wide: Width, narro
   datagrid.hidden_columns_stay_hidden(grid, wide, narrow)
 }
 
-pub proof fn widening_never_narrows_a_column(grid: Grid, narrow: Width, wide: Width) {
+pub proof fn widening_never_narrows_a_column(grid: Grid, narrow: Int, wide: Int) {
   require narrow <= wide
 
   claim if grid.layout(narrow) returns before {

@@ -2,20 +2,20 @@
 
 part of datagrid
 
-internal proof fn a_wider_window_leaves_no_less(grid: Grid, narrow: Width, wide: Width) {
+internal proof fn a_wider_window_leaves_no_less(grid: Grid, narrow: Int, wide: Int) {
   require narrow <= wide
 
-  spec less = button.space_in(grid.columns, grid.options, narrow)
-  spec more = button.space_in(grid.columns, grid.options, wide)
+  spec less = button.space_in(grid.columns, grid.options, window_for(narrow))
+  spec more = button.space_in(grid.columns, grid.options, window_for(wide))
   claim flexing.is_within(less, more)
   claim every index in 0..grid.columns.size {
-    if grid.shows(index, narrow) { grid.shows(index, wide) }
+    if grid.shows(index, window_for(narrow)) { grid.shows(index, window_for(wide)) }
   }
 
-  button.widening_leaves_no_less(grid.columns, grid.options, narrow, wide)
+  button.widening_leaves_no_less(grid.columns, grid.options, window_for(narrow), window_for(wide))
 }
 
-internal proof fn hidden_columns_stay_hidden(grid: Grid, wide: Width, narrow: Width) {
+internal proof fn hidden_columns_stay_hidden(grid: Grid, wide: Int, narrow: Int) {
   require narrow <= wide
 
   claim if grid.layout(wide) returns before {
@@ -29,13 +29,13 @@ internal proof fn hidden_columns_stay_hidden(grid: Grid, wide: Width, narrow: Wi
   a_wider_window_leaves_no_less(grid, narrow, wide)
   if grid.layout(wide) returns before {
     if grid.layout(narrow) returns after {
-      prove every hidden in before.detail { not grid.shows(hidden.index, wide) }
-      prove every placed in after.table { grid.shows(placed.index, narrow) }
+      prove every hidden in before.detail { not grid.shows(hidden.index, window_for(wide)) }
+      prove every placed in after.table { grid.shows(placed.index, window_for(narrow)) }
     }
   }
 }
 
-internal proof fn the_same_columns_are_no_narrower(grid: Grid, narrow: Width, wide: Width) {
+internal proof fn the_same_columns_are_no_narrower(grid: Grid, narrow: Int, wide: Int) {
   require narrow <= wide
 
   claim if grid.layout(narrow) returns before {
@@ -51,8 +51,8 @@ internal proof fn the_same_columns_are_no_narrower(grid: Grid, narrow: Width, wi
   }
 
   a_wider_window_leaves_no_less(grid, narrow, wide)
-  less = button.space_in(grid.columns, grid.options, narrow)
-  more = button.space_in(grid.columns, grid.options, wide)
+  less = button.space_in(grid.columns, grid.options, window_for(narrow))
+  more = button.space_in(grid.columns, grid.options, window_for(wide))
   if grid.layout(narrow) returns before {
     if grid.layout(wide) returns after {
       if every now in after.table { before.table.any(was => was.index == now.index) } {

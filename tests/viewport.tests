@@ -28,3 +28,9 @@ test "a viewport above the largest width counts as that width" {
   expect layout == three_columns().layout(4_294_967_295)
   expect layout.viewport == 4_294_967_295
 }
+
+test "the extreme numbers count as the nearest width too" {
+  grid = three_columns()
+  expect grid.layout(each(-1, Int.min_value())) == grid.layout(0)
+  expect grid.layout(Int.max_value()) == grid.layout(4_294_967_295)
+}
