@@ -27,3 +27,20 @@ test "a dragged column stays when more rows load" {
   expect grid.layout(292) == dragged
   expect summary(grid.layout(291)) == ("a:200", "b c d", 247, 0)
 }
+
+test "a column stays when its width is reset" {
+  var grid = Grid([a, b, c], options)
+  grid.resize("b", 60)
+  expect summary(grid.layout(300)) == ("a:200 b:60 c:40", "", 300, 0)
+
+  grid.reset_width("b")
+  expect summary(grid.layout(300)) == ("a:200 b:60", "c", 256, 4)
+}
+
+test "a column stays when it's given a wider sample" {
+  var grid = Grid([a, Column { ..b, header_width: 60 }, c], options)
+  expect summary(grid.layout(300)) == ("a:200 b:60 c:40", "", 300, 0)
+
+  grid.set_samples("b", [61])
+  expect summary(grid.layout(300)) == ("a:200 b:60", "c", 256, 4)
+}
