@@ -110,6 +110,7 @@ pub fn Grid.set_samples(edit self, id: Str, cells: [Width]) fails UnknownColumn 
   claim succeeds == (old self).has_column(id)
   claim if fails UnknownColumn { id: unknown } { unknown == id }
   claim @is_unchanged_from(old self, except: id)
+  claim @moves_only_less_important(old self, than: id)
   claim every index, before in old @columns {
     if before.declared.id == id {
       fitted = @columns[index].content_width
@@ -128,6 +129,7 @@ pub fn Grid.resize(edit self, id: Str, width: Int) fails UnknownColumn {
   claim succeeds == (old self).has_column(id)
   claim if fails UnknownColumn { id: unknown } { unknown == id }
   claim @is_unchanged_from(old self, except: id)
+  claim @moves_only_less_important(old self, than: id)
   claim every index, before in old @columns {
     if before.declared.id == id {
       nearest = min(max(width, before.declared.min_width), before.declared.max_width)
@@ -163,6 +165,7 @@ pub fn Grid.reset_width(edit self, id: Str) fails UnknownColumn {
   claim succeeds == (old self).has_column(id)
   claim if fails UnknownColumn { id: unknown } { unknown == id }
   claim @is_unchanged_from(old self, except: id)
+  claim @moves_only_less_important(old self, than: id)
   claim every index, before in old @columns {
     if before.declared.id == id {
       @columns[index] == ColumnState { ..before, manual_width: none }
@@ -393,6 +396,18 @@ spec fn Grid.is_unchanged_from(self, before: Grid, except: Str) -> Bool {
     and every index, state in before.columns {
       state.declared.id == except or @columns[index] == state
     }
+}
+
+// In every window, the column `than` and all the more important ones are where they were before,
+// whether that's the table or the detail row.
+spec fn Grid.moves_only_less_important(self, before: Grid, than: Str) -> Bool {
+  every changed, state in before.columns {
+    every index in 0..before.columns.size {
+      if state.declared.id == than and not fitting.is_ahead(before.columns, changed, index) {
+        every window: Width { @shows(index, window) == before.shows(index, window) }
+      }
+    }
+  }
 }
 
 spec fn Grid.shows(self, index: Int, viewport: Width) -> Bool {

@@ -439,3 +439,31 @@ test "no drag hides the column that's being dragged, or one that's more importan
     }
   }
 }
+
+test "a change to a column's width only moves less important ones in or out" (
+  recipes: List<Recipe>,
+  limits: Limits,
+  steps: List<Step>,
+  width: Small,
+) {
+  session = play(each(recipes, without_shares(recipes)).first_items(5), limits, steps)
+  for index, known in session.known {
+    var resized = copy session.grid, reset = copy session.grid, sampled = copy session.grid
+    resized.resize(known.column.id, width)
+    reset.reset_width(known.column.id)
+    sampled.set_samples(known.column.id, [width])
+    for viewport in 0..=widest_viewport {
+      before = hidden_down_to(session, index, session.grid.layout(viewport))
+      for changed in [resized, reset, sampled] {
+        expect hidden_down_to(session, index, changed.layout(viewport)) == before
+      }
+    }
+  }
+}
+
+// The hidden columns that are at least as important as the one at `index`.
+fn hidden_down_to(session: Session, index: Int, layout: Layout) -> List<Text> {
+  layout.detail
+    .filter(entry => session.importance(entry.index) >= session.importance(index))
+    .map(entry => entry.id)
+}
