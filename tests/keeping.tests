@@ -44,3 +44,9 @@ test "a column stays when it's given a wider sample" {
   grid.set_samples("b", [61])
   expect summary(grid.layout(300)) == ("a:200 b:60", "c", 256, 4)
 }
+
+test "a column stays when it's ranked higher" {
+  lowest = Grid([a, Column { ..b, priority: 0 }, c], options)
+  expect summary(lowest.layout(300)) == ("a:200 b:60 c:40", "", 300, 0)
+  expect summary(Grid([a, b, c], options).layout(300)) == ("a:200 b:60", "c", 256, 4)
+}
