@@ -410,6 +410,18 @@ spec fn Grid.moves_only_less_important(self, before: Grid, than: Str) -> Bool {
   }
 }
 
+// The only difference from `before` is that the column at `raised` may have a higher priority.
+internal spec fn Grid.ranks_higher(self, raised: Int, before: Grid) -> Bool {
+  @options == before.options
+    and @columns.size == before.columns.size
+    and every index, state in before.columns {
+      priority = @columns[index].declared.priority
+      @columns[index] == ColumnState { ..state, declared: Column { ..state.declared, priority } }
+        and priority >= state.declared.priority
+        and (index == raised or priority == state.declared.priority)
+    }
+}
+
 spec fn Grid.shows(self, index: Int, viewport: Width) -> Bool {
   fitting.stays(@columns, index, button.fitting_room_in(@columns, @options, viewport))
 }

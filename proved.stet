@@ -46,3 +46,20 @@ pub proof fn widening_never_narrows_a_column(grid: Grid, narrow: Int, wide: Int)
 
   datagrid.the_same_columns_are_no_narrower(grid, narrow, wide)
 }
+
+pub proof fn raising_a_priority_never_hides_a_column(
+  low: Grid,
+  high: Grid,
+  raised: Int,
+  viewport: Int,
+) {
+  require high.ranks_higher(raised, before: low)
+
+  claim if low.layout(viewport) returns before {
+    if high.layout(viewport) returns after {
+      if before.table.any(placed => placed.index == raised) {
+        after.table.any(placed => placed.index == raised)
+      }
+    }
+  }
+}
