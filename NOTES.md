@@ -1,18 +1,19 @@
 # Notes
 
 ## Open questions
-- Should the button be able to hide the column that I'm dragging? The ticket would have it do so,
-  and rule 5 says never, so rule 5 wins for now. Take a viewport of 300, and columns of 200, 60 and
-  40, the last two at their minimums. Dragging the second to 61 pushes the third out, and a button
-  of 44 then leaves 56 for the second. It stays, and the table scrolls by 5.
+- When two columns both stay only because they're kept, should the more important one be at its
+  minimum? The ticket gives each such column its minimum, and also says that no more important one
+  is narrowed for it. For now both are at their minimums, which scrolls less. Take a button of 44, a
+  column of 200, and three with minimums of 10 and natural widths of 20, 90 and 20. At 253 the table
+  is 200, 10 and 10. At 254 the second has room for its minimum, and is 20.
 
 ## Rules that must always hold
 1. Every column is in either the table or the detail row, never both.
 2. A width that I set by hand survives any window resize.
 3. Pinned columns always leave the scrolling part its minimum width.
 4. Narrowing the table never brings a hidden column back.
-5. A column is never hidden while a less important one is shown, and the one that I'm dragging
-   never moves to the detail row. Columns that are `always_shown` count as the most important.
+5. A column is never hidden while a less important one is shown, and a drag never hides its own
+   column, button or not. Columns that are `always_shown` count as the most important.
 6. Columns stay within their limits, and lie side by side with no gap or overlap.
 7. A few huge cells don't stretch a column, and typical cells fit in it. That's its natural width,
    before it's squeezed, flexed or dragged.
@@ -24,18 +25,18 @@
     drawn over it at any scroll position.
 11. The button takes no room while the detail row is empty, and never hides a column when all would
     have stayed without it.
+12. Resizing a column, resetting its width or giving it samples never moves that column, or a more
+    important one, into or out of the detail row.
+13. Raising a column's priority never hides it.
 
 ## Other rules that a user would notice
 - The button takes its width from the right end of the viewport, or the whole viewport if that's
   less. Rules 3 and 8, and those below, go by what's left. So a window that's a pixel too narrow for
   all the columns may lose several at once.
-- The button doesn't hide a column that I could be dragging, which README.md calls *kept for a
-  drag*. A grid isn't told when a drag ends, so the column also stays afterward, and when its width
-  is restored in a later session.
-- Resizing a column that only the button hid can bring it back, as when all the columns then fit.
+- As a window widens, a column that was at its minimum can jump to its natural width, when a less
+  important one is kept.
 - Columns leave once their minimum doesn't fit in the viewport and `scroll_allowance`, except for
-  those that are `always_shown`, the most important one, and any that are kept for a drag or
-  rank above one.
+  those that are `always_shown`, the most important one, and any that README.md calls *kept*.
 - A width set by hand stops at the column's limits. It doesn't keep the column in the table as the
   window narrows, and the column comes back from the detail row at that width.
 - A column that was widened by hand stays while its minimum fits. So the least important column,

@@ -92,11 +92,17 @@ below 0 counts as 0, and one above the largest width counts as that width.
 - **The button.** If a column would be in the detail row even without it, the button takes its width
   from the right end of the viewport, or the whole viewport if that's less. Draw it from the
   layout's `viewport`, which is what's left, and is what the rules above go by.
-- **Dragging beside the button.** A drag that brings the button in never moves the dragged column to
-  the detail row, and the table scrolls instead. To tell whether a column with a width set by hand
-  could be in such a drag, picture it at its minimum, along with any less important ones that were
-  set by hand. If there'd then be no button, the column is *kept for a drag*, even once the drag has
-  ended. It stays in the table, and so do the more important ones.
+- **Kept columns.** Picture a column and all the less important ones at their minimums. The more
+  important ones have their natural or hand-set widths, or their minimums if they can give way. If
+  all the columns would then fit in the window and the scroll allowance, without the button, that
+  column is *kept*: it stays in the table, whether or not its width was set by hand. So a drag never
+  hides its own column, though a narrower window or a wider column of more importance still can.
+- **Scrolling for a kept column.** A column that only stays because it's kept has its minimum, or
+  its width set by hand. Flexible columns give way for it, no other is narrowed for it, and the
+  button still has its room. The table scrolls past its allowance instead, by less than
+  `button_width`, plus however far above its minimum the table's least important column was set by
+  hand. With a button of 44, columns of 200 and 60 scroll by 4 in a window of 300, and by 844 if
+  the second was dragged to 900.
 
 With 16,384 columns, a layout takes about 2 ms, or 5 ms if they're flexible, at any viewport. A view
 takes about 0.1 ms. With a `button_width`, a layout takes up to about 2.5 times as long, or 1.6 times
@@ -105,8 +111,8 @@ if they're flexible.
 ## What's proved
 
 These hold for every grid, viewport and scroll position, as long as Stet's standard library works as
-documented. A call only panics if you pass it more than 2^31 columns, or a cell, a limit or an
-option whose width is negative or above 2^32 - 1. `layout`, `resize` and `view` accept any number.
+documented. A call only panics if you pass it more than 2^31 columns, or a sample or a declared
+width that's negative or above 2^32 - 1. `layout`, `resize` and `view` accept any number.
 
 **Calls**
 - `set_samples`, `resize`, `reset_width` and `set_pin` each make their one change to the column that
@@ -138,21 +144,23 @@ sight, even as it's dragged.
   table, and the `always_shown` count as the most important.
 - Any other column stays just if it's the most important, or its minimum fits in the room that more
   important ones leave. Of those, a flexible one counts as its minimum, unless it's `always_shown`.
-- The one exception is a column that's kept for a drag. It stays even without room, and so do the
-  more important ones.
+- The one exception is a column that's kept, as defined above. It stays even without room.
 - If there are any columns, at least one is in the table.
-- `resize` never hides the column that it resizes, and only brings it back if it was the button that
-  hid it. But `reset_width` and `set_samples` can hide their own column, by bringing the button in.
+- `resize`, `reset_width` and `set_samples` never move their column, or a more important one, into
+  or out of the detail row.
+- Raising a column's priority, with all else the same, never hides it.
 
 **Widths**
 - A column in the table is within its limits. If its width was set by hand, it has exactly that.
+- One that only stays because it's kept has its minimum, or its width set by hand. The table then
+  scrolls past its allowance, by no more than is given above.
 - Any other that isn't flexible has its natural width, cut to the room that more important columns
   leave (counted as above), down to its minimum. It isn't cut if it's `always_shown`, or more
-  important than a column that's kept for a drag.
+  important than a column that's kept.
 - Nothing is hidden or squeezed while there's room for it all without a button.
 - As long as the same columns are in the table, a wider window never makes one of them narrower.
 - The table only scrolls past its allowance if its least important column is `always_shown`, has a
-  width that was set by hand, or is alone and at its minimum.
+  width that was set by hand, or is at its minimum and either alone or only there because it's kept.
 - While a flexible column in the table is below its maximum, none of the viewport is left empty. No
   column is stretched past its natural width by flexing in a table that scrolls.
 - A flexible column only gives way if the table takes up the viewport and its whole allowance, and

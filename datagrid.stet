@@ -121,6 +121,7 @@ pub fn Grid.set_samples(edit self, id: Str, cells: [Width]) fails UnknownColumn 
 
   index = @index_of(id)
   @columns[index].content_width = content.typical_width(cells)
+  proof only_less_important_move(old self, self, index)
 }
 
 // Sets a column's width by hand. A drag can go past the column's limits, or even its left edge, so
@@ -137,27 +138,9 @@ pub fn Grid.resize(edit self, id: Str, width: Int) fails UnknownColumn {
     }
   }
 
-  // Dragging a column never moves that column into the detail row. It only moves it out if it was
-  // the button that hid it.
-  claim every index, state in @columns {
-    if state.declared.id == id {
-      every viewport: Width {
-        if (old self).shows(index, viewport) {
-          @shows(index, viewport)
-        } else {
-          not @shows(index, viewport) or (old self).shows_without_button(index, viewport)
-        }
-      }
-    }
-  }
-
   index = @index_of(id)
   @columns[index].manual_width = @columns[index].limited(width)
-  prove every viewport: Width {
-    if (old self).shows(index, viewport) { @shows(index, viewport) }
-  } by {
-    button.a_dragged_column_stays(old @columns, @columns, @options, index, viewport)
-  }
+  proof only_less_important_move(old self, self, index)
 }
 
 // Forgets a width that was set by hand, so that the column fits its content again.
@@ -174,6 +157,7 @@ pub fn Grid.reset_width(edit self, id: Str) fails UnknownColumn {
 
   index = @index_of(id)
   @columns[index].manual_width = none
+  proof only_less_important_move(old self, self, index)
 }
 
 // Returns the width that was set by hand, if any. To restore it in a later session, call resize.
@@ -211,6 +195,7 @@ pub fn Grid.layout(self, viewport: Int) -> Layout {
   spec window = window_for(viewport)
   spec left = window - button.width_taken(@columns, @options, window)
   spec room = left + @options.scroll_allowance
+  spec full_room = window + @options.scroll_allowance
   spec fitting_room = button.fitting_room_in(@columns, @options, window)
 
   // The button has its room just while a column is in the detail row.
@@ -242,6 +227,14 @@ pub fn Grid.layout(self, viewport: Int) -> Layout {
       and result.detail.any(hidden => hidden.index == index) != @shows(index, window)
   }
 
+  // A column stays just if the button leaves it room, or it's kept.
+  claim every index in 0..@columns.size {
+    result.table.any(placed => placed.index == index)
+      == (fitting.stays(@columns, index, room) or button.is_kept(@columns, index, full_room))
+  } by {
+    button.stays_by_room_or_is_kept(@columns, @options, window, index)
+  }
+
   // No column is hidden in favor of a less important one. Of equals, the last declared leaves
   // first.
   claim every hidden in result.detail {
@@ -265,7 +258,7 @@ pub fn Grid.layout(self, viewport: Int) -> Layout {
       and if @columns[placed.index].is_flexible() {
         flexing.flexes_as_needed(@columns[placed.index], placed.width, result.width, left, room)
       } else {
-        placed.width == fitting.width_in(@columns, placed.index, fitting_room)
+        placed.width == fitting.width_in(@columns, placed.index, room, fitting_room)
       }
   }
 
@@ -294,7 +287,7 @@ pub fn Grid.layout(self, viewport: Int) -> Layout {
   }
 
   // Nothing is hidden or squeezed while there's room for it all, and the table is never emptied.
-  claim if @columns.sum(state => state.wanted_width()) <= window + @options.scroll_allowance {
+  claim if @columns.sum(state => state.wanted_width()) <= full_room {
     every index in 0..@columns.size { result.table.any(placed => placed.index == index) }
       and every placed in result.table {
         state = @columns[placed.index]
@@ -304,7 +297,7 @@ pub fn Grid.layout(self, viewport: Int) -> Layout {
   }
 
   // The table only scrolls past its allowance if its least important column can't give way: it's
-  // always shown, or its width was set by hand, or it's alone and at its minimum.
+  // always shown, or its width was set by hand, or it's at its minimum and is alone or only kept.
   claim if result.width > room {
     every last in result.table {
       if not result.table.any(other => fitting.is_ahead(@columns, last.index, other.index)) {
@@ -312,7 +305,25 @@ pub fn Grid.layout(self, viewport: Int) -> Layout {
         state.declared.always_shown
           or state.manual_width is not none
           or result.width == state.declared.min_width
+          or (last.width == state.declared.min_width
+            and not fitting.stays(@columns, last.index, room))
       }
+    }
+  }
+
+  // A column that only stays because it's kept is as narrow as it may be, and the table scrolls
+  // past its allowance. It's by less than the button's width, plus what the least important column
+  // was widened by hand.
+  claim every placed in result.table {
+    if not fitting.stays(@columns, placed.index, room) {
+      state = @columns[placed.index]
+      placed.width == (state.manual_width else state.declared.min_width)
+        and result.width > room
+        and if not result.table.any(
+          other => fitting.is_ahead(@columns, placed.index, other.index)
+        ) {
+          result.width - room < result.button_width + placed.width - state.declared.min_width
+        }
     }
   }
 
@@ -357,25 +368,31 @@ pub fn Grid.layout(self, viewport: Int) -> Layout {
       if fitting.is_ahead(@columns, a, b) and @shows(b, window) { @shows(a, window) }
     }
   } by {
-    // That's so in any room, including one that was stretched for a drag.
-    fitting.more_important_columns_stay(@columns, a, b, fitting_room)
+    fitting.those_behind_have_more_ahead(@columns, a, b)
   }
 
   prove every last in 0..@columns.size {
     if fitting.is_last_to_stay(@columns, last, fitting_room) {
-      fitting.total_width(@columns, fitting_room)
-          == fitting.reserved_ahead(@columns, last) + fitting.width_in(@columns, last, fitting_room)
-        and (fitting_room == room
-          or @columns[last].declared.always_shown
-          or @columns[last].manual_width is not none)
+      total = fitting.total_width(@columns, room, fitting_room)
+      most = fitting.reserved_ahead(@columns, last)
+        + fitting.width_in(@columns, last, room, fitting_room)
+      if fitting.stays(@columns, last, room) {
+        total == most
+          and (fitting_room == room
+            or @columns[last].declared.always_shown
+            or fitting_room == @columns[last].declared.min_width)
+      } else {
+        total <= most
+          and fitting.reserved_ahead(@columns, last) + @columns[last].declared.min_width < full_room
+      }
     }
   } by {
-    fitting.only_the_last_is_squeezed(@columns, last, fitting_room)
-    button.only_a_drag_stretches_the_room(@columns, @options, window, last)
+    fitting.only_the_last_is_squeezed(@columns, last, room, fitting_room)
+    button.only_keeping_stretches_the_room(@columns, @options, window, last)
   }
 
   proof fitting.some_column_stays(@columns, fitting_room)
-  proof fitting.all_stay_given_room(@columns, window + @options.scroll_allowance)
+  proof fitting.all_stay_given_room(@columns, full_room)
 
   layout.arrange(@columns, @options, button.divide(@columns, @options, viewport.clamp(0, widest)))
 }

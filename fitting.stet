@@ -8,20 +8,23 @@ part proofs/fitting
 
 import ./column { ColumnState, Width, by_importance, most_columns }
 
-// Returns a width for each column, or none if it goes to the detail row.
-pub fn fit(columns: [ColumnState], room: Int) -> List<Width?> {
-  proved require columns.size <= most_columns, room >= 0
+// Returns a width for each column, or none if it goes to the detail row. The columns stay as if
+// they had `fitting_room`, but one that wouldn't stay in `room` is as narrow as it may be.
+pub fn fit(columns: [ColumnState], room: Int, fitting_room: Int) -> List<Width?> {
+  proved require columns.size <= most_columns, 0 <= room <= fitting_room
 
   claim result.size == columns.size
   claim every index, state in columns {
-    (result[index] is not none) == stays(columns, index, room)
+    (result[index] is not none) == stays(columns, index, fitting_room)
       and if result[index] is some(width) {
-        state.allows(width) and width == width_in(columns, index, room)
+        state.allows(width) and width == width_in(columns, index, room, fitting_room)
       }
   }
 
   taken = room_taken_ahead(columns)
-  List.filled_by(columns.size, index => fitted_width(columns[index], taken[index], room))
+  List.filled_by(columns.size, index => {
+    fitted_width(columns[index], taken[index], room, fitting_room)
+  })
 }
 
 // Returns, for each column, the total width that the more important ones reserve.
@@ -45,8 +48,8 @@ fn room_taken_ahead(columns: [ColumnState]) -> List<Int> {
   taken
 }
 
-fn fitted_width(state: ColumnState, taken: Int, room: Int) -> Width? {
-  proved require taken >= 0, room >= 0
+fn fitted_width(state: ColumnState, taken: Int, room: Int, fitting_room: Int) -> Width? {
+  proved require taken >= 0, 0 <= room <= fitting_room
 
   declared = state.declared
   if declared.always_shown { return state.wanted_width() }
@@ -54,8 +57,12 @@ fn fitted_width(state: ColumnState, taken: Int, room: Int) -> Width? {
   // This asks for the minimum even if the width was set by hand, or else a column could vanish
   // while it's being dragged. The most important column stays so that there's a row to open.
   is_most_important = taken == 0
-  if room - taken < declared.min_width and not is_most_important { return none }
-  state.manual_width else state.limited(min(state.reserved_width(), room - taken))
+  if room - taken < declared.min_width and not is_most_important {
+    if fitting_room - taken < declared.min_width { return none }
+    return state.manual_width else declared.min_width
+  }
+
+  state.manual_width else state.limited(min(state.reserved_width(), fitting_room - taken))
 }
 
 // Whether the column at `index` is in the table when there's that much room.
@@ -67,10 +74,12 @@ pub spec fn stays(columns: [ColumnState], index: Int, room: Int) -> Bool {
 
 // The width that a column is sure of if it stays. One that can be squeezed gets no more than the
 // others left it.
-pub spec fn width_in(columns: [ColumnState], index: Int, room: Int) -> Int {
+pub spec fn width_in(columns: [ColumnState], index: Int, room: Int, fitting_room: Int) -> Int {
   state = columns.get(index) else return 0
   if state.declared.always_shown or state.manual_width is not none { return state.wanted_width() }
-  max(min(state.reserved_width(), room - reserved_ahead(columns, index)), state.declared.min_width)
+  if not stays(columns, index, room) { return state.declared.min_width }
+  left = fitting_room - reserved_ahead(columns, index)
+  max(min(state.reserved_width(), left), state.declared.min_width)
 }
 
 pub spec fn reserved_ahead(columns: [ColumnState], index: Int) -> Int {

@@ -210,7 +210,7 @@ pub spec fn are_final(columns: [ColumnState], widths: [Width?], space: Space) ->
           if state.is_flexible() {
             flexes_as_needed(state, width, total(widths), space.viewport, space.room)
           } else {
-            width == fitting.width_in(columns, index, space.fitting_room)
+            width == fitting.width_in(columns, index, space.room, space.fitting_room)
           }
         }
     }

@@ -77,6 +77,12 @@ pub fn Layout.view(self, scroll: Int) -> View {
 internal fn arrange(columns: [ColumnState], options: Options, space: Space) -> Layout {
   proved require columns.size <= most_columns
 
+  claim every index in 0..columns.size {
+    result.table.count(each => each.index == index)
+        + result.detail.count(each => each.index == index)
+      == 1
+  }
+
   claim result.detail.is_empty() == button.all_stay(columns, space.fitting_room)
   claim result.width == flexing.total(final_widths(columns, space))
   claim every each in result.table {
@@ -112,7 +118,16 @@ internal fn final_widths(columns: [ColumnState], space: Space) -> List<Width?> {
 
   claim flexing.are_final(columns, result, space)
   claim flexing.total(result) <= space.room
-    or flexing.total(result) == fitting.total_width(columns, space.fitting_room)
+    or flexing.total(result) == fitting.total_width(columns, space.room, space.fitting_room)
+  claim every index in 0..columns.size {
+    if fitting.stays(columns, index, space.fitting_room)
+        and not fitting.stays(columns, index, space.room) {
+      flexing.total(result) > space.room
+    }
+  } by {
+    flexing.a_kept_column_overflows(columns, result, space, index)
+  }
+
   claim if columns.sum(state => state.wanted_width()) <= space.room {
     every index, state in columns {
       if state.is_flexible() and result.get(index) is some(some(width)) {
@@ -122,7 +137,7 @@ internal fn final_widths(columns: [ColumnState], space: Space) -> List<Width?> {
   }
 
   Space { viewport, room, fitting_room, .. } = space
-  widths = flexing.flex(columns, fitting.fit(columns, fitting_room), viewport, room)
+  widths = flexing.flex(columns, fitting.fit(columns, room, fitting_room), viewport, room)
 
   // These give the claims on the total, and on having room for every column.
   proof flexing.flexing_stays_within_room(columns, widths, space)

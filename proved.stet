@@ -62,4 +62,6 @@ pub proof fn raising_a_priority_never_hides_a_column(
       }
     }
   }
+
+  datagrid.a_raised_column_stays(low, high, raised, viewport)
 }

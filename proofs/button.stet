@@ -6,21 +6,16 @@ spec fn is_by_importance(columns: [ColumnState], order: [Int]) -> Bool {
   }
 }
 
-proof fn the_last_is_least_important(columns: [ColumnState], order: [Int]) {
-  require is_by_importance(columns, order), order.size > 0
-
-  claim order[order.size - 1] == least_important(columns, columns.size)
-
-  least = least_important(columns, columns.size)
-  prove range_list(0, columns.size)[least] == least
-}
-
 proof fn nothing_is_put_back_at_first(columns: [ColumnState], order: [Int]) {
-  require is_by_importance(columns, order), order.size > 0
+  require is_by_importance(columns, order)
 
-  claim order.sum(index => needed_by(columns, index, order[0]))
-    == needed_before_drag(columns, order[0])
-  claim every index in 0..columns.size { not is_ahead(columns, index, order[0]) }
+  claim if order.size > 0 {
+    columns.sum(state => state.declared.min_width) == needed_to_keep(columns, order[0])
+  }
+
+  if order.size > 0 {
+    prove every index in 0..columns.size { not is_ahead(columns, index, order[0]) }
+  }
 }
 
 proof fn one_more_is_put_back(columns: [ColumnState], order: [Int], rank: Int) {
@@ -28,8 +23,8 @@ proof fn one_more_is_put_back(columns: [ColumnState], order: [Int], rank: Int) {
 
   claim if rank + 1 < order.size {
     state = columns[order[rank]]
-    needed_before_drag(columns, order[rank + 1]) - needed_before_drag(columns, order[rank])
-      == if state.manual_width is some(width) { width - state.declared.min_width } else { 0 }
+    needed_to_keep(columns, order[rank + 1]) - needed_to_keep(columns, order[rank])
+      == state.reserved_width() - state.declared.min_width
   }
 
   if rank + 1 < order.size {
@@ -48,9 +43,9 @@ proof fn one_more_is_put_back(columns: [ColumnState], order: [Int], rank: Int) {
   }
 }
 
-proof fn later_drags_need_more(columns: [ColumnState], a: Int, b: Int) {
+proof fn those_behind_need_more(columns: [ColumnState], a: Int, b: Int) {
   claim if a == b or is_ahead(columns, a, b) {
-    needed_before_drag(columns, a) <= needed_before_drag(columns, b)
+    needed_to_keep(columns, a) <= needed_to_keep(columns, b)
   }
 }
 
@@ -58,10 +53,9 @@ proof fn later_drags_need_more(columns: [ColumnState], a: Int, b: Int) {
 proof fn all_need_more_than_one(columns: [ColumnState], index: Int) {
   require 0 <= index < columns.size
 
-  spec last = least_important(columns, columns.size)
-  claim room_to_stay(columns, index) <= needed_before_drag(columns, index)
-  claim if index == last {
-    room_to_stay(columns, index) == needed_before_drag(columns, index)
+  claim room_to_stay(columns, index) <= needed_to_keep(columns, index)
+  claim if every other in 0..columns.size { not is_ahead(columns, index, other) } {
+    room_to_stay(columns, index) == needed_to_keep(columns, index)
   }
 
   indexes = range_list(0, columns.size)
@@ -93,8 +87,56 @@ pub proof fn widening_leaves_no_less(
   claim fitting_room_in(columns, options, narrow) <= fitting_room_in(columns, options, wide)
 }
 
-// If the room was stretched to keep a column, then that one is the last to stay.
-pub proof fn only_a_drag_stretches_the_room(
+// The index of the least important of the first `count` columns.
+spec fn least_important(columns: [ColumnState], count: Int) -> Int {
+  decreases count
+  claim 0 <= result < max(count, 1)
+  claim if count <= columns.size {
+    every other in 0..count { not is_ahead(columns, result, other) }
+  }
+
+  if count <= 1 { return 0 }
+  least = least_important(columns, count - 1)
+  if is_ahead(columns, least, count - 1) { count - 1 } else { least }
+}
+
+// Whether a column stays doesn't depend on whether there's a button, since if there's none, the
+// column would be kept beside one.
+pub proof fn stays_by_room_or_is_kept(
+  columns: [ColumnState],
+  options: Options,
+  window: Width,
+  index: Int,
+) {
+  require 0 <= index < columns.size
+
+  spec full_room = window + options.scroll_allowance
+  spec stays = fitting.stays(columns, index, fitting_room_in(columns, options, window))
+  spec kept = is_kept(columns, index, full_room)
+  claim stays
+    == (kept or fitting.stays(columns, index, full_room - width_taken(columns, options, window)))
+  claim stays
+    == (kept or fitting.stays(columns, index, full_room - min(options.button_width, window)))
+
+  // The room that's stretched for one column only lets in those ahead of it, which are kept too.
+  prove every other in 0..columns.size {
+    if room_to_stay(columns, index) <= room_to_stay(columns, other) {
+      needed_to_keep(columns, index) <= needed_to_keep(columns, other)
+    }
+  } by {
+    fitting.those_behind_have_more_ahead(columns, other, index)
+    those_behind_need_more(columns, index, other)
+  }
+
+  last = least_important(columns, columns.size)
+  those_behind_need_more(columns, index, last)
+  all_need_more_than_one(columns, last)
+  fitting.those_behind_have_more_ahead(columns, index, last)
+}
+
+// If the room was stretched to keep a column, then that one is the last to stay, and it doesn't
+// reach the end of the full room.
+pub proof fn only_keeping_stretches_the_room(
   columns: [ColumnState],
   options: Options,
   window: Width,
@@ -102,55 +144,94 @@ pub proof fn only_a_drag_stretches_the_room(
 ) {
   require 0 <= last < columns.size
 
-  spec room = fitting_room_in(columns, options, window)
-  claim if fitting.is_last_to_stay(columns, last, room) {
-    room == window - width_taken(columns, options, window) + options.scroll_allowance
-      or columns[last].declared.always_shown
-      or columns[last].manual_width is not none
+  spec full_room = window + options.scroll_allowance
+  spec room = full_room - width_taken(columns, options, window)
+  spec fitting_room = fitting_room_in(columns, options, window)
+  claim if fitting.is_last_to_stay(columns, last, fitting_room) {
+    if fitting.stays(columns, last, room) {
+      fitting_room == room
+        or columns[last].declared.always_shown
+        or fitting_room == columns[last].declared.min_width
+    } else {
+      room_to_stay(columns, last) < full_room
+    }
   }
 
   prove every index in 0..columns.size {
     if is_ahead(columns, index, last) {
       room_to_stay(columns, index) <= reserved_ahead(columns, last)
     }
+  } by {
+    fitting.those_behind_have_more_ahead(columns, index, last)
+  }
+
+  // There's a button, so some column is hidden, and its minimum is part of the full room.
+  stays_by_room_or_is_kept(columns, options, window, last)
+  prove every index in 0..columns.size {
+    if is_ahead(columns, last, index) {
+      room_to_stay(columns, last) < needed_to_keep(columns, last)
+    }
+  } by {
+    those_behind_need_room_too(columns, last, index)
+  }
+
+  prove every index in 0..columns.size {
+    if is_ahead(columns, index, last) and fitting.stays(columns, last, full_room) {
+      fitting.stays(columns, index, full_room)
+    }
   }
 }
 
-pub proof fn a_dragged_column_stays(
+proof fn those_behind_need_room_too(columns: [ColumnState], kept: Int, behind: Int) {
+  claim if is_ahead(columns, kept, behind) {
+    room_to_stay(columns, kept) < needed_to_keep(columns, kept)
+  }
+
+  if is_ahead(columns, kept, behind) {
+    minimum = columns[kept].declared.min_width
+    sum_differs_at(
+      range_list(0, columns.size),
+      kept,
+      other => fitting.reserved_if_ahead(columns, other, kept),
+      other => fitting.reserved_if_ahead(columns, other, kept)
+        + if other == kept { minimum } else { 0 },
+    )
+    flexing.sum_is_less(
+      columns.size,
+      behind,
+      other => fitting.reserved_if_ahead(columns, other, kept)
+        + if other == kept { minimum } else { 0 },
+      other => needed_by(columns, other, kept),
+    )
+  }
+}
+
+// A column that stays still does if only it and less important ones change their widths, or if it
+// moves up the ranking.
+pub proof fn less_ahead_hides_nothing(
   before: [ColumnState],
   after: [ColumnState],
   options: Options,
-  dragged: Int,
   window: Width,
+  index: Int,
 ) {
-  require 0 <= dragged < before.size, after.size == before.size
-  require after[dragged].manual_width is not none
-  require every index, state in before {
-    after[index].declared == state.declared and (index == dragged or after[index] == state)
+  require 0 <= index < before.size, after.size == before.size
+  require after[index].declared.always_shown == before[index].declared.always_shown
+  require every other in 0..before.size {
+    after[other].declared.min_width == before[other].declared.min_width
+      and if is_ahead(after, other, index) {
+        is_ahead(before, other, index)
+          and after[other].reserved_width() == before[other].reserved_width()
+      }
   }
 
-  claim reserved_ahead(after, dragged) == reserved_ahead(before, dragged)
-  claim if fitting.stays(before, dragged, fitting_room_in(before, options, window)) {
-    fitting.stays(after, dragged, fitting_room_in(after, options, window))
+  claim if fitting.stays(before, index, fitting_room_in(before, options, window)) {
+    fitting.stays(after, index, fitting_room_in(after, options, window))
   }
 
-  full_room = window + options.scroll_allowance
-  last = least_important(before, before.size)
-  prove least_important(after, after.size) == last
-  prove reserved_ahead(after, dragged) == reserved_ahead(before, dragged)
-  prove needed_before_drag(after, dragged) <= needed_before_drag(before, dragged)
+  prove reserved_ahead(after, index) <= reserved_ahead(before, index)
+  prove needed_to_keep(after, index) <= needed_to_keep(before, index)
 
-  // It may have stayed for its own drag or a less important one's, or because they all did.
-  prove every other in 0..before.size {
-    if room_to_stay(before, dragged) <= room_to_stay(before, other) {
-      needed_before_drag(before, dragged) <= needed_before_drag(before, other)
-    }
-  } by {
-    fitting.those_behind_have_more_ahead(before, other, dragged)
-    later_drags_need_more(before, dragged, other)
-  }
-
-  later_drags_need_more(before, dragged, last)
-  all_need_more_than_one(before, last)
-  fitting.those_behind_have_more_ahead(before, dragged, last)
+  stays_by_room_or_is_kept(before, options, window, index)
+  stays_by_room_or_is_kept(after, options, window, index)
 }

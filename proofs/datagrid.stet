@@ -31,6 +31,11 @@ internal proof fn hidden_columns_stay_hidden(grid: Grid, wide: Int, narrow: Int)
     if grid.layout(narrow) returns after {
       prove every hidden in before.detail { not grid.shows(hidden.index, window_for(wide)) }
       prove every placed in after.table { grid.shows(placed.index, window_for(narrow)) }
+      prove every hidden in before.detail { grid.index_by_id.get(hidden.id) == hidden.index }
+      prove every placed in after.table { grid.index_by_id.get(placed.id) == placed.index }
+      prove every hidden in before.detail {
+        every placed in after.table { placed.index != hidden.index }
+      }
     }
   }
 }
@@ -40,10 +45,10 @@ internal proof fn the_same_columns_are_no_narrower(grid: Grid, narrow: Int, wide
 
   claim if grid.layout(narrow) returns before {
     if grid.layout(wide) returns after {
-      if every now in after.table { before.table.any(was => was.index == now.index) } {
+      if every now in after.table { before.table.any(was => was.id == now.id) } {
         every was in before.table {
           every now in after.table {
-            if now.index == was.index { now.width >= was.width }
+            if now.id == was.id { now.width >= was.width }
           }
         }
       }
@@ -55,7 +60,11 @@ internal proof fn the_same_columns_are_no_narrower(grid: Grid, narrow: Int, wide
   more = button.space_in(grid.columns, grid.options, window_for(wide))
   if grid.layout(narrow) returns before {
     if grid.layout(wide) returns after {
-      if every now in after.table { before.table.any(was => was.index == now.index) } {
+      if every now in after.table { before.table.any(was => was.id == now.id) } {
+        // Columns with the same id have the same index.
+        prove every was in before.table { grid.index_by_id.get(was.id) == was.index }
+        prove every now in after.table { grid.index_by_id.get(now.id) == now.index }
+        prove every now in after.table { before.table.any(was => was.index == now.index) }
         flexing.widening_takes_nothing_away(
           grid.columns,
           layout.final_widths(grid.columns, less),
@@ -64,6 +73,45 @@ internal proof fn the_same_columns_are_no_narrower(grid: Grid, narrow: Int, wide
           more,
         )
       }
+    }
+  }
+}
+
+internal proof fn a_raised_column_stays(low: Grid, high: Grid, raised: Int, viewport: Int) {
+  require high.ranks_higher(raised, before: low)
+
+  spec window = window_for(viewport)
+  claim if low.shows(raised, window) { high.shows(raised, window) }
+
+  if 0 <= raised < low.columns.size {
+    button.less_ahead_hides_nothing(
+      low.columns,
+      high.columns,
+      low.options,
+      window_for(viewport),
+      raised,
+    )
+  }
+}
+
+// The methods that change a column's width rest on this.
+proof fn only_less_important_move(before: Grid, after: Grid, changed: Int) {
+  require after.options == before.options, after.columns.size == before.columns.size
+  require every index, state in before.columns {
+    after.columns[index].declared == state.declared
+      and (index == changed or after.columns[index] == state)
+  }
+
+  claim every index in 0..before.columns.size {
+    every window: Width {
+      if not fitting.is_ahead(before.columns, changed, index) {
+        after.shows(index, window) == before.shows(index, window)
+      }
+    }
+  } by {
+    if not fitting.is_ahead(before.columns, changed, index) {
+      button.less_ahead_hides_nothing(before.columns, after.columns, before.options, window, index)
+      button.less_ahead_hides_nothing(after.columns, before.columns, before.options, window, index)
     }
   }
 }

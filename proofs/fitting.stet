@@ -13,11 +13,23 @@ pub proof fn sorted_prefix_is_ahead(columns: [ColumnState], order: [Int], rank: 
   prove order[rank..].sum(other => reserved_if_ahead(columns, other, index)) == 0
 }
 
-// If a column stays, so does every more important one, at the width that it reserves.
-pub proof fn more_important_columns_stay(columns: [ColumnState], a: Int, b: Int, room: Int) {
-  claim if is_ahead(columns, a, b) and stays(columns, b, room) {
-    stays(columns, a, room) and width_in(columns, a, room) == reserved(columns, a)
+// If a column stays, so does every more important one. Any of those that has room has the width
+// that it reserves.
+proof fn more_important_columns_stay(
+  columns: [ColumnState],
+  a: Int,
+  b: Int,
+  room: Int,
+  fitting_room: Int,
+) {
+  claim if is_ahead(columns, a, b) and stays(columns, b, fitting_room) {
+    stays(columns, a, fitting_room)
+      and if stays(columns, a, room) {
+        width_in(columns, a, room, fitting_room) == reserved(columns, a)
+      }
   }
+
+  claim if is_ahead(columns, a, b) and stays(columns, b, room) { stays(columns, a, room) }
 
   those_behind_have_more_ahead(columns, a, b)
 }
@@ -49,7 +61,7 @@ pub proof fn those_behind_have_more_ahead(columns: [ColumnState], a: Int, b: Int
 pub proof fn all_stay_given_room(columns: [ColumnState], room: Int) {
   claim if columns.sum(state => state.wanted_width()) <= room {
     every index, state in columns {
-      stays(columns, index, room) and width_in(columns, index, room) == state.reserved_width()
+      stays(columns, index, room) and width_in(columns, index, room, room) == state.reserved_width()
     }
   }
 }
@@ -77,12 +89,12 @@ spec fn most_important(columns: [ColumnState], count: Int) -> Int {
   if is_ahead(columns, count - 1, best) { count - 1 } else { best }
 }
 
-pub spec fn shown_width(columns: [ColumnState], index: Int, room: Int) -> Int {
-  if stays(columns, index, room) { width_in(columns, index, room) } else { 0 }
+pub spec fn shown_width(columns: [ColumnState], index: Int, room: Int, fitting_room: Int) -> Int {
+  if stays(columns, index, fitting_room) { width_in(columns, index, room, fitting_room) } else { 0 }
 }
 
-pub spec fn total_width(columns: [ColumnState], room: Int) -> Int {
-  range_list(0, columns.size).sum(index => shown_width(columns, index, room))
+pub spec fn total_width(columns: [ColumnState], room: Int, fitting_room: Int) -> Int {
+  range_list(0, columns.size).sum(index => shown_width(columns, index, room, fitting_room))
 }
 
 pub spec fn is_last_to_stay(columns: [ColumnState], last: Int, room: Int) -> Bool {
@@ -91,43 +103,124 @@ pub spec fn is_last_to_stay(columns: [ColumnState], last: Int, room: Int) -> Boo
   }
 }
 
-// Of the columns that stay, all but the least important have the width that they reserve.
-pub proof fn only_the_last_is_squeezed(columns: [ColumnState], last: Int, room: Int) {
-  claim if is_last_to_stay(columns, last, room) {
-    total_width(columns, room) == reserved_ahead(columns, last) + width_in(columns, last, room)
+// Of the columns that stay, all but the least important have the width that they reserve, or less
+// if they're only kept.
+pub proof fn only_the_last_is_squeezed(
+  columns: [ColumnState],
+  last: Int,
+  room: Int,
+  fitting_room: Int,
+) {
+  spec most = reserved_ahead(columns, last) + width_in(columns, last, room, fitting_room)
+  claim if is_last_to_stay(columns, last, fitting_room) {
+    total_width(columns, room, fitting_room) <= most
+      and if stays(columns, last, room) { total_width(columns, room, fitting_room) == most }
   }
 
-  if is_last_to_stay(columns, last, room) {
-    // Those ahead of it stay at their full width, and those behind it have left.
+  if is_last_to_stay(columns, last, fitting_room) {
+    indexes = range_list(0, columns.size)
+    width = width_in(columns, last, room, fitting_room)
+
+    // Those ahead of it stay, and those behind it have left.
     prove every other in 0..columns.size {
-      other == last or shown_width(columns, other, room) == reserved_if_ahead(columns, other, last)
+      shown = shown_width(columns, other, room, fitting_room)
+      other == last
+        or shown == reserved_if_ahead(columns, other, last)
+        or (shown < reserved_if_ahead(columns, other, last) and not stays(columns, last, room))
     } by {
-      more_important_columns_stay(columns, other, last, room)
+      more_important_columns_stay(columns, other, last, room, fitting_room)
     }
 
     sum_differs_at(
-      range_list(0, columns.size),
+      indexes,
       last,
       other => reserved_if_ahead(columns, other, last),
-      other => shown_width(columns, other, room),
+      other => reserved_if_ahead(columns, other, last) + if other == last { width } else { 0 },
+    )
+    sum_le(
+      indexes,
+      other => shown_width(columns, other, room, fitting_room),
+      other => reserved_if_ahead(columns, other, last) + if other == last { width } else { 0 },
+    )
+    if stays(columns, last, room) {
+      sum_differs_at(
+        indexes,
+        last,
+        other => reserved_if_ahead(columns, other, last),
+        other => shown_width(columns, other, room, fitting_room),
+      )
+    }
+  }
+}
+
+// If a column stays with no room for it, the table is wider than the room. This goes back to the
+// most important such column, since those ahead of that one have all that they reserve.
+pub proof fn no_room_means_overflow(
+  columns: [ColumnState],
+  index: Int,
+  room: Int,
+  fitting_room: Int,
+) {
+  require stays(columns, index, fitting_room), not stays(columns, index, room)
+  decreases reserved_ahead(columns, index)
+
+  claim total_width(columns, room, fitting_room) > room
+
+  indexes = range_list(0, columns.size)
+  earlier = indexes.find_where(other => {
+    is_ahead(columns, other, index) and not stays(columns, other, room)
+  })
+
+  if earlier is some(other) {
+    those_behind_have_more_ahead(columns, other, index)
+    no_room_means_overflow(columns, other, room, fitting_room)
+  } else {
+    prove every other in 0..columns.size {
+      if is_ahead(columns, other, index) {
+        shown_width(columns, other, room, fitting_room) == reserved(columns, other)
+      }
+    } by {
+      prove indexes[other] == other
+      more_important_columns_stay(columns, other, index, room, fitting_room)
+    }
+
+    minimum = columns[index].declared.min_width
+    sum_differs_at(
+      indexes,
+      index,
+      other => reserved_if_ahead(columns, other, index),
+      other => reserved_if_ahead(columns, other, index) + if other == index { minimum } else { 0 },
+    )
+    sum_le(
+      indexes,
+      other => reserved_if_ahead(columns, other, index) + if other == index { minimum } else { 0 },
+      other => shown_width(columns, other, room, fitting_room),
     )
   }
 }
 
 // A column only has less than it reserves if the table takes up all of the room.
-pub proof fn only_a_full_table_is_squeezed(columns: [ColumnState], index: Int, room: Int) {
-  claim if stays(columns, index, room)
-      and width_in(columns, index, room) < reserved(columns, index) {
-    total_width(columns, room) >= room
-  }
+pub proof fn only_a_full_table_is_squeezed(
+  columns: [ColumnState],
+  index: Int,
+  room: Int,
+  fitting_room: Int,
+) {
+  require room <= fitting_room
 
-  if stays(columns, index, room) and width_in(columns, index, room) < reserved(columns, index) {
+  spec is_squeezed = stays(columns, index, fitting_room)
+    and width_in(columns, index, room, fitting_room) < reserved(columns, index)
+  claim if is_squeezed { total_width(columns, room, fitting_room) >= room }
+
+  if is_squeezed and not stays(columns, index, room) {
+    no_room_means_overflow(columns, index, room, fitting_room)
+  } else if is_squeezed {
     prove every other in 0..columns.size {
-      not (is_ahead(columns, index, other) and stays(columns, other, room))
+      not (is_ahead(columns, index, other) and stays(columns, other, fitting_room))
     } by {
-      more_important_columns_stay(columns, index, other, room)
+      more_important_columns_stay(columns, index, other, room, fitting_room)
     }
 
-    only_the_last_is_squeezed(columns, index, room)
+    only_the_last_is_squeezed(columns, index, room, fitting_room)
   }
 }

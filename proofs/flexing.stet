@@ -88,7 +88,28 @@ pub proof fn flexing_stays_within_room(columns: [ColumnState], widths: [Width?],
   require are_final(columns, widths, space)
 
   claim total(widths) <= space.room
-    or total(widths) == fitting.total_width(columns, space.fitting_room)
+    or total(widths) == fitting.total_width(columns, space.room, space.fitting_room)
+}
+
+// Flexing doesn't make room for a column that's only kept.
+pub proof fn a_kept_column_overflows(
+  columns: [ColumnState],
+  widths: [Width?],
+  space: Space,
+  kept: Int,
+) {
+  require are_final(columns, widths, space)
+  require fitting.stays(columns, kept, space.fitting_room),
+    not fitting.stays(columns, kept, space.room)
+
+  claim total(widths) > space.room
+
+  fitting.no_room_means_overflow(columns, kept, space.room, space.fitting_room)
+  sum_le(
+    range_list(0, columns.size),
+    index => fitting.shown_width(columns, index, space.room, space.fitting_room),
+    index => width_or_zero(widths, index),
+  )
 }
 
 pub proof fn none_gives_way_given_room(columns: [ColumnState], widths: [Width?], space: Space) {
@@ -120,7 +141,7 @@ spec fn wanted(columns: [ColumnState], index: Int) -> Int {
   if columns.get(index) is some(state) { state.wanted_width() } else { 0 }
 }
 
-proof fn sum_is_less(count: Int, at: Int, f: fn(Int) -> Int, g: fn(Int) -> Int) {
+pub proof fn sum_is_less(count: Int, at: Int, f: fn(Int) -> Int, g: fn(Int) -> Int) {
   require 0 <= at < count, f(at) < g(at), every index in 0..count { f(index) <= g(index) }
 
   claim range_list(0, count).sum(f) < range_list(0, count).sum(g)
@@ -170,14 +191,14 @@ proof fn column_is_no_narrower(
   claim width_or_zero(after, index) >= width_or_zero(before, index)
 
   if width_or_zero(after, index) < width_or_zero(before, index) {
-    room = narrow.fitting_room
+    Space { room, fitting_room, .. } = narrow
     prove columns[index].is_flexible() and total(before) <= narrow.room
 
     // It hadn't given way entirely, so no column was squeezed.
     sum_is_less(
       columns.size,
       index,
-      other => fitting.shown_width(columns, other, room),
+      other => fitting.shown_width(columns, other, room, fitting_room),
       other => width_or_zero(before, other),
     )
     prove every other in 0..columns.size {
@@ -185,7 +206,7 @@ proof fn column_is_no_narrower(
         width_or_zero(after, other) <= width_or_zero(before, other)
       }
     } by {
-      fitting.only_a_full_table_is_squeezed(columns, other, room)
+      fitting.only_a_full_table_is_squeezed(columns, other, room, fitting_room)
     }
 
     // No flexible one took its pixel, since only one of the two can be due it first.

@@ -111,13 +111,13 @@ test "the button that a drag brings in doesn't hide the dragged column" {
   expect layout.view(0).columns[1].frame == Frame { x: 200, start: 200, end: 256 }
 }
 
-test "the button hides a column that no drag at that viewport can have left in the table" {
+test "the button hides a column that isn't kept, whatever width was set by hand" {
   var grid = tight_grid()
   grid.resize("b", each(60, 61, 900))
   expect summary(grid.layout(299)) == ("a:200", "b c", 255, 44)
 }
 
-test "a column that only stays for another's drag can be dragged too" {
+test "a column that's kept along with a dragged one can be dragged too" {
   thin = Column { id: "b", min_width: 10 }
   var grid = Grid([rigid_a, thin, Column { ..thin, id: "c" }, Column { ..thin, id: "d" }], options)
   grid.resize("c", 30)
@@ -133,9 +133,9 @@ test "flexible columns give way to a dragged one that stays beside the button" {
   expect summary(grid.layout(180)) == ("a:80 b:61", "c", 136, 44)
 }
 
-test "narrowing a column that only the button hid can make room for them all" {
+test "narrowing a column that's kept beside the button can make room for them all" {
   var grid = Grid([rigid_a, rigid_b, Column { ..c, min_width: 40 }], options)
-  expect summary(grid.layout(300)) == ("a:200", "b c", 256, 44)
+  expect summary(grid.layout(300)) == ("a:200 b:60", "c", 256, 44)
 
   grid.resize("b", 60)
   expect summary(grid.layout(300)) == ("a:200 b:60 c:40", "", 300, 0)

@@ -156,17 +156,16 @@ fn Session.importance(self, index: Int) -> (Bool, Int, Int) {
   (@known[index].column.always_shown, @known[index].column.priority, -index)
 }
 
-// Whether drags could have led here from a table with nothing hidden, and this column be in one.
-fn could_be_in_a_drag(session: Session, index: Int, viewport: Int) -> Bool {
-  if session.known[index].manual is none { return false }
-
-  earlier = List.filled_by(session.known.size, other => {
+// Whether all the columns fit without the button, once this one and the less important ones are at
+// their minimums.
+fn is_kept(session: Session, index: Int, window: Int) -> Bool {
+  pictured = List.filled_by(session.known.size, other => {
     known = session.known[other]
-    is_undone = known.manual is not none and session.importance(other) <= session.importance(index)
-    if is_undone { Known { ..known, manual: known.column.min_width } } else { known }
+    is_ahead = session.importance(other) > session.importance(index)
+    if is_ahead { known.counted() } else { known.column.min_width }
   })
 
-  starting_widths(Session { ..session, known: earlier }, viewport).size == earlier.size
+  pictured.sum() <= window + session.options.scroll_allowance
 }
 
 // Moves one pixel at a time.
@@ -174,11 +173,17 @@ fn expected_widths(session: Session, window: Int) -> Map<Int, Int> {
   known = session.known
   natural = known.map(each => each.wanted())
   viewport = window - expected_button(session, window)
-  held = List
-    .filled_by(known.size, index => index)
-    .filter(index => could_be_in_a_drag(session, index, window))
+  held = List.filled_by(known.size, index => index).filter(index => is_kept(session, index, window))
+  with_room = starting_widths(session, viewport)
 
   var widths = starting_widths(session, viewport, held)
+  for index in held {
+    is_only_kept = not with_room.has(index)
+    if is_only_kept and known[index].manual is none {
+      widths[index] = known[index].column.min_width
+    }
+  }
+
   flexible = widths.keys().filter(index => known[index].is_flexible())
 
   while widths.values().sum() > viewport + session.options.scroll_allowance {
