@@ -1,5 +1,5 @@
 import datagrid { Column, Grid, Layout, Options, UnknownColumn }
-import ./helpers { fixed, hidden, plain }
+import ./helpers { fixed, hidden, plain, widths }
 
 // Draws the table as in "<a b c>", where a is pinned on the left and c on the right.
 fn pins(layout: Layout) -> Text {
@@ -73,4 +73,22 @@ test "a column that's dragged out of its pin can scroll out of sight" {
   expect grid.layout(375).view(0).columns.map(seen => seen.column.id) == ["m", "z"]
   grid.resize("z", 256)
   expect grid.layout(375).view(0).columns.map(seen => seen.column.id) == ["m"]
+}
+
+test "a minimum scrolling width of 0 counts as 1" {
+  grid = Grid(
+    [
+      Column { id: "a", priority: 3, min_width: 80, header_width: 200, pin: :left },
+      Column { id: "b", priority: 2, min_width: 60, header_width: 150 },
+    ],
+    Options { min_scrolling_width: 0, scroll_allowance: 500, button_width: 44 },
+  )
+
+  unpinned = grid.layout(200)
+  expect unpinned.view(150).columns.any(seen => seen.column.id == "b")
+  expect pins(unpinned) == "a b" and widths(unpinned) == "a:200 b:150"
+  expect unpinned.max_scroll() == 150
+
+  pinned = grid.layout(201)
+  expect pins(pinned) == "<a b" and pinned.scrolling_width() == 1
 }
