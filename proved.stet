@@ -65,3 +65,18 @@ pub proof fn raising_a_priority_never_hides_a_column(
 
   datagrid.a_raised_column_stays(low, high, raised, viewport)
 }
+
+pub proof fn every_pixel_can_be_scrolled_to(grid: Grid, viewport: Int, position: Int, pixel: Int) {
+  claim if grid.layout(viewport) returns layout {
+    if layout.viewport > 0 and layout.table.get(position) is some(placed) {
+      if 0 <= pixel < placed.width {
+        // This asks for the pixel to be the first one after the left pins.
+        if layout.view(placed.offset + pixel - layout.left_width) returns view {
+          view.columns.any(seen => {
+            seen.column == placed and seen.frame.start <= seen.frame.x + pixel < seen.frame.end
+          })
+        }
+      }
+    }
+  }
+}

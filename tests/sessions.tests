@@ -423,6 +423,29 @@ test "a view has just the pixels that a screen would show" (
   }
 }
 
+// This doesn't use the model either.
+test "scrolling brings every pixel of the table into sight" (
+  recipes: List<Recipe>,
+  limits: Limits,
+  steps: List<Step>,
+) {
+  session = play(recipes.first_items(4), (limits.0, each(limits.1, 0), limits.2), steps)
+  for viewport in 0..=widest_viewport {
+    layout = session.grid.layout(viewport)
+    if layout.viewport == 0 { continue }
+    var reached = Set<Int>()
+    for scroll in 0..=layout.max_scroll() {
+      for seen in layout.view(scroll).columns {
+        for x in seen.frame.start..seen.frame.end {
+          reached.add(seen.column.offset + x - seen.frame.x)
+        }
+      }
+    }
+
+    expect reached == Set.of(List.filled_by(layout.width, offset => offset))
+  }
+}
+
 // Like the test of widening, this doesn't use the model.
 test "no drag hides the column that's being dragged, or one that's more important" (
   recipes: List<Recipe>,
