@@ -28,6 +28,8 @@
 12. Resizing a column, resetting its width or giving it samples never moves that column, or a more
     important one, into or out of the detail row.
 13. Raising a column's priority never hides it.
+14. As long as the button leaves any of the viewport, I can scroll to every pixel of every column in
+    the table.
 
 ## Other rules that a user would notice
 - The button takes its width from the right end of the viewport, or the whole viewport if that's

@@ -66,7 +66,7 @@ below 0 counts as 0, and one above the largest width counts as that width.
 
 | `Options` | Default | Meaning |
 |-|-|-|
-| `min_scrolling_width` | 120 | What pinned columns have to leave of the viewport. |
+| `min_scrolling_width` | 120 | What pinned columns have to leave of the viewport. 0 counts as 1. |
 | `scroll_allowance` | 0 | How far the table may scroll before columns give way. |
 | `button_width` | 0 | The room for the button that opens the detail row, while any column is in there. |
 
@@ -184,6 +184,8 @@ sight, even as it's dragged.
 - Its columns fill the viewport as far as the table reaches, and none is drawn over another.
 - Pinned columns are wholly in sight and stay put. The others move by the scroll position, which
   stops at either end.
+- As long as the button leaves any of the viewport, each pixel of each column in the table is in
+  sight at some scroll position.
 - What's drawn of the pinned columns leaves the scrolling part its minimum, or the whole viewport if
   that's less. The scrolling columns cover at least that much, unless together they're narrower.
 - Each column in sight has its groups' spans over it, and they move with it. No span is drawn over

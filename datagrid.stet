@@ -196,6 +196,7 @@ pub fn Grid.layout(self, viewport: Int) -> Layout {
   spec left = window - button.width_taken(@columns, @options, window)
   spec room = left + @options.scroll_allowance
   spec full_room = window + @options.scroll_allowance
+  spec least_scrolling = max(@options.min_scrolling_width, 1)
   spec fitting_room = button.fitting_room_in(@columns, @options, window)
 
   // The button has its room just while a column is in the detail row.
@@ -340,23 +341,23 @@ pub fn Grid.layout(self, viewport: Int) -> Layout {
   }
 
   // A pin is only refused for lack of room.
-  claim pinning.has_no_room_for_more(result.table, @columns, left - @options.min_scrolling_width)
+  claim pinning.has_no_room_for_more(result.table, @columns, left - least_scrolling)
 
   claim result.width == result.table.sum(placed => placed.width)
 
   // The pinned columns leave the scrolling part its minimum, or else the whole viewport.
   spec pinned = result.table.sum(placed => if placed.pin is none { 0 } else { placed.width })
-  claim left - pinned >= min(@options.min_scrolling_width, left)
+  claim left - pinned >= min(least_scrolling, left)
   claim result.scrolling_width() == left - pinned
 
   // Less than the minimum is between them only if the whole table fits, so nothing has to scroll.
-  claim result.width - pinned >= min(@options.min_scrolling_width, left) or result.width <= left
+  claim result.width - pinned >= min(least_scrolling, left) or result.width <= left
 
   // They leave it on screen too, wherever the table is scrolled to. The scrolling columns are drawn
   // over at least that much of it, unless they're narrower than that all together.
   claim every scroll: Int {
     if result.view(scroll) returns view {
-      minimum = min(@options.min_scrolling_width, left)
+      minimum = min(least_scrolling, left)
       left - scrolling.drawn_width(view.columns, pinned: true) >= minimum
         and scrolling.drawn_width(view.columns, pinned: false)
           >= min(minimum, result.width - pinned)

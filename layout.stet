@@ -13,7 +13,8 @@ import ./scrolling { View }
 pub data Options {
   // How much wider than the viewport the table may get before columns give way.
   scroll_allowance: Width = 0,
-  // How much of the viewport the pinned columns have to leave for the rest.
+  // How much of the viewport the pinned columns have to leave for the rest. 0 counts as 1, or
+  // there'd be nowhere to scroll them into sight.
   min_scrolling_width: Width = 120,
   // The room for the button that opens the detail row, while any column is in there.
   button_width: Width = 0,
@@ -68,6 +69,7 @@ pub fn Layout.view(self, scroll: Int) -> View {
     @table.has(seen.column) and scrolling.is_framed(seen, self, result.scroll)
   }
 
+  claim scrolling.leaves_nothing_out(result, self)
   claim scrolling.fill(result.columns, min(@viewport, @width))
   claim scrolling.headers_follow_columns(result, self)
 
@@ -83,6 +85,12 @@ internal fn arrange(columns: [ColumnState], options: Options, space: Space) -> L
       == 1
   }
 
+  claim every index in 0..columns.size {
+    stays = fitting.stays(columns, index, space.fitting_room)
+    result.table.any(each => each.index == index) == stays
+      and result.detail.any(each => each.index == index) != stays
+  }
+
   claim result.detail.is_empty() == button.all_stay(columns, space.fitting_room)
   claim result.width == flexing.total(final_widths(columns, space))
   claim every each in result.table {
@@ -91,7 +99,7 @@ internal fn arrange(columns: [ColumnState], options: Options, space: Space) -> L
 
   widths = final_widths(columns, space)
   var placed = place(columns, widths)
-  pinning.pin_within(edit placed, columns, space.viewport - options.min_scrolling_width)
+  pinning.pin_within(edit placed, columns, space.viewport - max(options.min_scrolling_width, 1))
   header_rows = headers.header_rows(placed, columns)
 
   proof parts_follow_pins(placed)

@@ -25,6 +25,8 @@ pub fn view_at(layout: Layout, requested: Int) -> View {
     layout.table.has(seen.column) and is_framed(seen, layout, result.scroll)
   }
 
+  claim leaves_nothing_out(result, layout)
+
   // The columns fill the viewport as far as the table reaches, and none is drawn over another.
   claim fill(result.columns, min(layout.viewport, layout.width))
 
@@ -99,6 +101,24 @@ pub spec fn is_framed(seen: VisibleColumn, layout: Layout, scroll: Int) -> Bool 
     some(:right) =>
       is_whole and min(layout.viewport, layout.width) - x == layout.width - column.offset
     none => x == column.offset - scroll
+  }
+}
+
+// The view has each pinned column, and all that's scrolled to between the pins of any other.
+pub spec fn leaves_nothing_out(view: View, layout: Layout) -> Bool {
+  every column in layout.table {
+    x = column.offset - view.scroll
+    start = max(x, layout.left_width)
+    end = min(x + column.width, layout.viewport - layout.right_width)
+    if column.pin is not none {
+      view.columns.any(seen => seen.column == column)
+    } else if start < end {
+      view.columns.any(seen => {
+        seen.column == column and seen.frame.start == start and seen.frame.end == end
+      })
+    } else {
+      true
+    }
   }
 }
 

@@ -242,12 +242,16 @@ fn check_columns(session: Session, layout: Layout, viewport: Int) {
   expect layout.width == edge
 }
 
+fn Session.least_scrolling(self) -> Int {
+  if @options.min_scrolling_width == 0 { 1 } else { @options.min_scrolling_width }
+}
+
 // Each side's columns queue for a pin from the outside in. Of the two at the front, the more
 // important one that there's room for goes next.
 fn expected_pins(session: Session, layout: Layout) -> List<Side?> {
   columns = layout.table.map(placed => session.known[placed.index].column)
   var pins = List<Side?>.filled(columns.size, none)
-  var spare = layout.viewport - session.options.min_scrolling_width
+  var spare = layout.viewport - session.least_scrolling()
   loop {
     waiting = List.filled_by(columns.size, at => at).filter(at => pins[at] is none)
     fronts = [
@@ -269,7 +273,7 @@ fn expected_pins(session: Session, layout: Layout) -> List<Side?> {
 
 fn check_pins(session: Session, layout: Layout) {
   pinned = layout.table.filter(placed => placed.pin is not none)
-  spare = layout.viewport - session.options.min_scrolling_width - pinned.sum(each => each.width)
+  spare = layout.viewport - session.least_scrolling() - pinned.sum(each => each.width)
   expect pinned.is_empty() or spare >= 0
   expect pinned.all(placed => placed.pin == session.known[placed.index].column.pin)
   expect layout.table.map(placed => side_order(placed.pin)).is_sorted()
@@ -405,7 +409,7 @@ test "a view has just the pixels that a screen would show" (
 
     // The pinned columns leave the scrolling part its minimum on screen.
     pinned = screen.count(pixel => layout.table[pixel.0].pin is not none)
-    expect left - pinned >= min(limits.1, left)
+    expect left - pinned >= min(session.least_scrolling(), left)
 
     // A span is in sight exactly where its columns are.
     expect view.header_rows.size == layout.header_rows.size
