@@ -86,7 +86,9 @@ below 0 counts as 0, and one above the largest width counts as that width.
 - **Dragging.** A width set by hand is never squeezed. Widening a column makes flexible ones give
   way and can push less important ones out, and after that the table scrolls. The column itself
   stays as long as its `min_width` fits, so the table scrolls in a narrower window too, whatever the
-  `scroll_allowance`.
+  `scroll_allowance`. Measure a drag from where it began: pass `resize` the column's width at that
+  moment, plus how far the pointer has moved since. Don't measure from the column's left edge, which
+  can move as it's resized.
 - **Pins.** When pinned columns would leave too little to scroll in, the innermost ones scroll with
   the rest until there's room again. Their order doesn't change.
 - **The button.** If a column would be in the detail row even without it, the button takes its width
