@@ -4,7 +4,6 @@ part proofs/button
 
 import ./column { ColumnState, Width, by_importance, most_columns }
 import ./fitting { is_ahead, reserved_ahead }
-import ./flexing
 import ./layout { Options }
 
 pub data Space {

@@ -33,13 +33,6 @@ proof fn one_more_is_put_back(columns: [ColumnState], order: [Int], rank: Int) {
       index == order[rank]
         or is_ahead(columns, index, order[rank]) == is_ahead(columns, index, order[rank + 1])
     }
-
-    sum_differs_at(
-      range_list(0, columns.size),
-      order[rank],
-      index => needed_by(columns, index, order[rank]),
-      index => needed_by(columns, index, order[rank + 1]),
-    )
   }
 }
 
@@ -128,6 +121,7 @@ pub proof fn stays_by_room_or_is_kept(
     those_behind_need_more(columns, index, other)
   }
 
+  // With no button the least important column stays, and this one needs no more than that does.
   last = least_important(columns, columns.size)
   those_behind_need_more(columns, index, last)
   all_need_more_than_one(columns, last)
@@ -196,7 +190,7 @@ proof fn those_behind_need_room_too(columns: [ColumnState], kept: Int, behind: I
       other => fitting.reserved_if_ahead(columns, other, kept)
         + if other == kept { minimum } else { 0 },
     )
-    flexing.sum_is_less(
+    fitting.sum_is_less(
       columns.size,
       behind,
       other => fitting.reserved_if_ahead(columns, other, kept)

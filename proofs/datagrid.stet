@@ -12,6 +12,7 @@ internal proof fn a_wider_window_leaves_no_less(grid: Grid, narrow: Int, wide: I
     if grid.shows(index, window_for(narrow)) { grid.shows(index, window_for(wide)) }
   }
 
+  // The button takes no more than the window gained, and every kept column is still kept.
   button.widening_leaves_no_less(grid.columns, grid.options, window_for(narrow), window_for(wide))
 }
 
@@ -31,11 +32,10 @@ internal proof fn hidden_columns_stay_hidden(grid: Grid, wide: Int, narrow: Int)
     if grid.layout(narrow) returns after {
       prove every hidden in before.detail { not grid.shows(hidden.index, window_for(wide)) }
       prove every placed in after.table { grid.shows(placed.index, window_for(narrow)) }
+
+      // Columns with the same id have the same index.
       prove every hidden in before.detail { grid.index_by_id.get(hidden.id) == hidden.index }
       prove every placed in after.table { grid.index_by_id.get(placed.id) == placed.index }
-      prove every hidden in before.detail {
-        every placed in after.table { placed.index != hidden.index }
-      }
     }
   }
 }
@@ -110,6 +110,7 @@ proof fn only_less_important_move(before: Grid, after: Grid, changed: Int) {
     }
   } by {
     if not fitting.is_ahead(before.columns, changed, index) {
+      // Neither the change nor undoing it hides the column.
       button.less_ahead_hides_nothing(before.columns, after.columns, before.options, window, index)
       button.less_ahead_hides_nothing(after.columns, before.columns, before.options, window, index)
     }

@@ -48,12 +48,6 @@ pub proof fn those_behind_have_more_ahead(columns: [ColumnState], a: Int, b: Int
       other => reserved_if_ahead(columns, other, a)
         + if other == a { reserved(columns, a) } else { 0 },
     )
-    sum_le(
-      indexes,
-      other => reserved_if_ahead(columns, other, a)
-        + if other == a { reserved(columns, a) } else { 0 },
-      other => reserved_if_ahead(columns, other, b),
-    )
   }
 }
 
@@ -137,19 +131,6 @@ pub proof fn only_the_last_is_squeezed(
       other => reserved_if_ahead(columns, other, last),
       other => reserved_if_ahead(columns, other, last) + if other == last { width } else { 0 },
     )
-    sum_le(
-      indexes,
-      other => shown_width(columns, other, room, fitting_room),
-      other => reserved_if_ahead(columns, other, last) + if other == last { width } else { 0 },
-    )
-    if stays(columns, last, room) {
-      sum_differs_at(
-        indexes,
-        last,
-        other => reserved_if_ahead(columns, other, last),
-        other => shown_width(columns, other, room, fitting_room),
-      )
-    }
   }
 }
 
@@ -175,15 +156,6 @@ pub proof fn no_room_means_overflow(
     those_behind_have_more_ahead(columns, other, index)
     no_room_means_overflow(columns, other, room, fitting_room)
   } else {
-    prove every other in 0..columns.size {
-      if is_ahead(columns, other, index) {
-        shown_width(columns, other, room, fitting_room) == reserved(columns, other)
-      }
-    } by {
-      prove indexes[other] == other
-      more_important_columns_stay(columns, other, index, room, fitting_room)
-    }
-
     minimum = columns[index].declared.min_width
     sum_differs_at(
       indexes,
@@ -215,12 +187,12 @@ pub proof fn only_a_full_table_is_squeezed(
   if is_squeezed and not stays(columns, index, room) {
     no_room_means_overflow(columns, index, room, fitting_room)
   } else if is_squeezed {
-    prove every other in 0..columns.size {
-      not (is_ahead(columns, index, other) and stays(columns, other, fitting_room))
-    } by {
-      more_important_columns_stay(columns, index, other, room, fitting_room)
-    }
-
     only_the_last_is_squeezed(columns, index, room, fitting_room)
   }
+}
+
+pub proof fn sum_is_less(count: Int, at: Int, f: fn(Int) -> Int, g: fn(Int) -> Int) {
+  require 0 <= at < count, f(at) < g(at), every index in 0..count { f(index) <= g(index) }
+
+  claim range_list(0, count).sum(f) < range_list(0, count).sum(g)
 }

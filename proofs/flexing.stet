@@ -105,11 +105,6 @@ pub proof fn a_kept_column_overflows(
   claim total(widths) > space.room
 
   fitting.no_room_means_overflow(columns, kept, space.room, space.fitting_room)
-  sum_le(
-    range_list(0, columns.size),
-    index => fitting.shown_width(columns, index, space.room, space.fitting_room),
-    index => width_or_zero(widths, index),
-  )
 }
 
 pub proof fn none_gives_way_given_room(columns: [ColumnState], widths: [Width?], space: Space) {
@@ -127,7 +122,7 @@ pub proof fn none_gives_way_given_room(columns: [ColumnState], widths: [Width?],
         width_or_zero(widths, other) <= wanted(columns, other)
       }
 
-      sum_is_less(
+      fitting.sum_is_less(
         columns.size,
         index,
         other => width_or_zero(widths, other),
@@ -139,12 +134,6 @@ pub proof fn none_gives_way_given_room(columns: [ColumnState], widths: [Width?],
 
 spec fn wanted(columns: [ColumnState], index: Int) -> Int {
   if columns.get(index) is some(state) { state.wanted_width() } else { 0 }
-}
-
-pub proof fn sum_is_less(count: Int, at: Int, f: fn(Int) -> Int, g: fn(Int) -> Int) {
-  require 0 <= at < count, f(at) < g(at), every index in 0..count { f(index) <= g(index) }
-
-  claim range_list(0, count).sum(f) < range_list(0, count).sum(g)
 }
 
 pub spec fn is_within(narrow: Space, wide: Space) -> Bool {
@@ -195,7 +184,7 @@ proof fn column_is_no_narrower(
     prove columns[index].is_flexible() and total(before) <= narrow.room
 
     // It hadn't given way entirely, so no column was squeezed.
-    sum_is_less(
+    fitting.sum_is_less(
       columns.size,
       index,
       other => fitting.shown_width(columns, other, room, fitting_room),
@@ -227,7 +216,7 @@ proof fn column_is_no_narrower(
     }
 
     // So the table would have shrunk, and left room that the column could have had.
-    sum_is_less(
+    fitting.sum_is_less(
       columns.size,
       index,
       other => width_or_zero(after, other),
