@@ -103,8 +103,9 @@ below 0 counts as 0, and one above the largest width counts as that width.
   its width set by hand. Flexible columns give way for it, no other is narrowed for it, and the
   button still has its room. The table scrolls past its allowance instead, by less than
   `button_width`, plus however far above its minimum the table's least important column was set by
-  hand. With a button of 44, columns of 200 and 60 scroll by 4 in a window of 300, and by 844 if
-  the second was dragged to 900.
+  hand. Say that the button is 44, and a column of 200 is followed by two with minimums of 60 and
+  40, and natural widths of 150 and 40. In a window of 300, the second is kept at 60, the third is
+  hidden, and the table scrolls by 4. Drag the second to 900, and it scrolls by 844.
 
 With 16,384 columns, a layout takes about 2 ms, or 5 ms if they're flexible, at any viewport. A view
 takes about 0.1 ms. With a `button_width`, a layout takes up to about 2.5 times as long, or 1.6 times

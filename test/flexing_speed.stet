@@ -44,7 +44,7 @@ fn main() -> u8 {
     time_layouts(many, viewport, 1) <= 100ms
   })
 
-  // At 660,000 there's a button, and the search for a dragged column passes thousands of them.
+  // At 660,000 there's a button, and the search for the kept columns passes thousands.
   var dragged = flexible_grid(16_384, Options { button_width: 44 })
   for index in 0..8192 { dragged.resize("c{index * 2}", 41) }
   is_quick_with_button = [monitor, 660_000, largest_viewport].all(viewport => {
