@@ -1,12 +1,8 @@
 import datagrid { Column, Frame, Grid, Options }
-import ./helpers { hidden, widths }
-
-const a = Column { id: "a", priority: 3, min_width: 80, header_width: 200, share: 2 }
-const b = Column { id: "b", priority: 2, min_width: 60, header_width: 150, share: 1 }
-const c = Column { id: "c", priority: 1, min_width: 50, header_width: 100 }
+import ./helpers { flexible_a, flexible_b, hidden, wide_c, widths }
 
 fn at_viewport(viewport: Int) -> (Text, Text) {
-  layout = Grid([a, b, c]).layout(viewport)
+  layout = Grid([flexible_a, flexible_b, wide_c]).layout(viewport)
   (widths(layout), hidden(layout))
 }
 
@@ -20,16 +16,20 @@ expect at_viewport(750) == ("a:400 b:250 c:100", "")
 expect at_viewport(4_294_967_295) == ("a:2863311430 b:1431655765 c:100", "")
 
 test "the others fill what a column at its maximum can't, and a right pin reaches the edge" {
-  layout = Grid([Column { ..a, max_width: 260 }, b, Column { ..c, pin: :right }]).layout(750)
+  layout = Grid([
+    Column { ..flexible_a, max_width: 260 },
+    flexible_b,
+    Column { ..wide_c, pin: :right },
+  ]).layout(750)
   expect widths(layout) == "a:260 b:390 c:100"
   expect layout.view(0).columns[2].frame == Frame { x: 650, start: 650, end: 750 }
 }
 
 test "the room stays empty if no column can grow" {
   layout = Grid([
-    Column { ..a, max_width: 260 },
-    Column { ..b, max_width: 200 },
-    Column { ..c, pin: :right },
+    Column { ..flexible_a, max_width: 260 },
+    Column { ..flexible_b, max_width: 200 },
+    Column { ..wide_c, pin: :right },
   ]).layout(750)
 
   expect widths(layout) == "a:260 b:200 c:100"
@@ -37,24 +37,25 @@ test "the room stays empty if no column can grow" {
 }
 
 test "the scroll allowance is never filled" {
-  layout = Grid([a, b, c], Options { scroll_allowance: 100 }).layout(750)
+  layout = Grid([flexible_a, flexible_b, wide_c], Options { scroll_allowance: 100 }).layout(750)
   expect widths(layout) == "a:400 b:250 c:100" and layout.max_scroll() == 0
 }
 
 test "a column that's always shown or pinned fills too" {
-  first = each(Column { ..a, always_shown: true }, Column { ..a, pin: :left })
-  layout = Grid([first, b, c]).layout(750)
+  first = each(Column { ..flexible_a, always_shown: true }, Column { ..flexible_a, pin: :left })
+  layout = Grid([first, flexible_b, wide_c]).layout(750)
   expect widths(layout) == "a:400 b:250 c:100" and layout.table[0].pin == first.pin
 }
 
 test "filling may cost a column its pin, in a table that doesn't scroll" {
-  layout = Grid([Column { ..a, pin: :left }, c]).layout(750)
+  layout = Grid([Column { ..flexible_a, pin: :left }, wide_c]).layout(750)
   expect widths(layout) == "a:650 c:100"
   expect layout.table[0].pin is none and layout.max_scroll() == 0
 }
 
 test "the largest share leaves a small one its first pixel" {
-  expect widths(Grid([a, Column { ..b, share: 1000 }, c]).layout(750)) == "a:201 b:449 c:100"
+  expect widths(Grid([flexible_a, Column { ..flexible_b, share: 1000 }, wide_c]).layout(750))
+    == "a:201 b:449 c:100"
 }
 
 test "any share takes a column from the least width to the greatest" {
@@ -63,7 +64,7 @@ test "any share takes a column from the least width to the greatest" {
 }
 
 test "gains are divided exactly, however close they come" {
-  grid = Grid([Column { ..a, share: 1000 }, Column { ..b, share: 999 }])
+  grid = Grid([Column { ..flexible_a, share: 1000 }, Column { ..flexible_b, share: 999 }])
 
   // 998 / 999 is less than 999 / 1,000 by about a millionth. A tie would go to a.
   expect widths(grid.layout(2347)) == "a:1199 b:1148"
@@ -71,7 +72,7 @@ test "gains are divided exactly, however close they come" {
 }
 
 test "a column isn't flexible while it has a width set by hand" {
-  var grid = Grid([a, b, c])
+  var grid = Grid([flexible_a, flexible_b, wide_c])
   grid.resize("a", 300)
   expect widths(grid.layout(750)) == "a:300 b:350 c:100"
   expect widths(grid.layout(500)) == "a:300 b:100 c:100"
@@ -94,23 +95,23 @@ expect at_viewport(190) == ("a:80 b:60 c:50", "")
 expect at_viewport(189) == ("a:95 b:94", "c")
 expect at_viewport(139) == ("a:139", "b c")
 expect at_viewport(50) == ("a:80", "b c")
-expect Grid([a, b, c]).layout(50).max_scroll() == 30
+expect Grid([flexible_a, flexible_b, wide_c]).layout(50).max_scroll() == 30
 
 test "columns only give way once the scroll allowance is used up" {
-  grid = Grid([a, b, c], Options { scroll_allowance: 100 })
+  grid = Grid([flexible_a, flexible_b, wide_c], Options { scroll_allowance: 100 })
   expect widths(grid.layout(400)) == "a:200 b:150 c:100" and grid.layout(400).max_scroll() == 50
   expect widths(grid.layout(300)) == "a:150 b:150 c:100" and grid.layout(300).max_scroll() == 100
 }
 
 test "a column that's always shown never gives way" {
-  grid = Grid([Column { ..a, always_shown: true }, b, c])
+  grid = Grid([Column { ..flexible_a, always_shown: true }, flexible_b, wide_c])
   expect widths(grid.layout(400)) == "a:200 b:100 c:100"
   expect widths(grid.layout(300)) == "a:200 b:100" and hidden(grid.layout(300)) == "c"
   expect widths(grid.layout(50)) == "a:200" and grid.layout(50).max_scroll() == 150
 }
 
 test "the column that's being dragged stays, and the table scrolls once none can give way" {
-  var grid = Grid([a, b, c])
+  var grid = Grid([flexible_a, flexible_b, wide_c])
   grid.resize("b", 900)
   expect widths(grid.layout(1000)) == "a:100 b:900"
   expect widths(grid.layout(375)) == "a:80 b:900" and grid.layout(375).max_scroll() == 605
@@ -124,7 +125,7 @@ test "columns give way from the greatest width to the least" {
 }
 
 test "16,384 columns share a small window or the largest, and the first get the odd pixels" {
-  grid = Grid(List.filled_by(16_384, index => Column { ..a, id: "c{index}" }))
+  grid = Grid(List.filled_by(16_384, index => Column { ..flexible_a, id: "c{index}" }))
   (viewport, width) = each((16_384 * 100 + 7, 100), (4_294_967_295, 262_143))
   layout = grid.layout(viewport)
   expect layout.width == viewport and layout.detail.is_empty()

@@ -1,5 +1,5 @@
 import datagrid { Column, Grid, Layout, Options, UnknownColumn }
-import ./helpers { fixed, hidden, plain, widths }
+import ./helpers { a, b, fixed, hidden, plain, widths }
 
 // Draws the table as in "<a b c>", where a is pinned on the left and c on the right.
 fn pins(layout: Layout) -> Text {
@@ -76,13 +76,11 @@ test "a column that's dragged out of its pin can scroll out of sight" {
 }
 
 test "a minimum scrolling width of 0 counts as 1" {
-  grid = Grid(
-    [
-      Column { id: "a", priority: 3, min_width: 80, header_width: 200, pin: :left },
-      Column { id: "b", priority: 2, min_width: 60, header_width: 150 },
-    ],
-    Options { min_scrolling_width: 0, scroll_allowance: 500, button_width: 44 },
-  )
+  grid = Grid([Column { ..a, pin: :left }, b], Options {
+    min_scrolling_width: 0,
+    scroll_allowance: 500,
+    button_width: 44,
+  })
 
   unpinned = grid.layout(200)
   expect unpinned.view(150).columns.any(seen => seen.column.id == "b")

@@ -1,18 +1,9 @@
-import datagrid { Column, Grid, Layout, Options }
-import ./helpers { hidden, widths }
+import datagrid { Grid, Layout }
+import ./helpers { a, b, c, hidden, widths, with_button }
 
 const padding = 16
 
-fn three_columns() -> Grid {
-  Grid(
-    [
-      Column { id: "a", priority: 3, min_width: 80, header_width: 200 },
-      Column { id: "b", priority: 2, min_width: 60, header_width: 150 },
-      Column { id: "c", priority: 1, min_width: 40 },
-    ],
-    Options { button_width: 44 },
-  )
-}
+fn three_columns() -> Grid { Grid([a, b, c], with_button) }
 
 fn in_panel(width: Int) -> Layout { three_columns().layout(width - padding) }
 
