@@ -88,49 +88,3 @@ test "the button may be as wide as the largest viewport" {
   layout = Grid([huge, wide_c], Options { button_width: widest }).layout(widest)
   expect summary(layout) == "huge:{widest}, hidden c, viewport 0, button {widest}, scrolls {widest}"
 }
-
-// These have no shares, and fill a viewport of 300 with the last two at their minimums.
-fn tight_grid() -> Grid {
-  Grid([a, Column { ..b, header_width: 60 }, Column { ..wide_c, min_width: 40 }], with_button)
-}
-
-test "the button that a drag brings in doesn't hide the dragged column" {
-  var grid = tight_grid()
-  expect summary(grid.layout(300)) == "a:200 b:60 c:40, viewport 300"
-
-  grid.resize("b", 61)
-  layout = grid.layout(300)
-  expect summary(layout) == "a:200 b:61, hidden c, viewport 256, button 44, scrolls 5"
-  expect layout.view(0).columns[1].frame == Frame { x: 200, start: 200, end: 256 }
-}
-
-test "the button hides a column that isn't kept, whatever width was set by hand" {
-  var grid = tight_grid()
-  grid.resize("b", each(60, 61, 900))
-  expect summary(grid.layout(299)) == "a:200, hidden b c, viewport 255, button 44"
-}
-
-test "a column that's kept along with a dragged one can be dragged too" {
-  thin = Column { id: "b", min_width: 10 }
-  var grid = Grid([a, thin, Column { ..thin, id: "c" }, Column { ..thin, id: "d" }], with_button)
-  grid.resize("c", 30)
-  expect summary(grid.layout(230))
-    == "a:200 b:10 c:30, hidden d, viewport 186, button 44, scrolls 54"
-
-  grid.resize("b", 11)
-  expect summary(grid.layout(230)) == "a:200 b:11, hidden c d, viewport 186, button 44, scrolls 25"
-}
-
-test "flexible columns give way to a dragged one that stays beside the button" {
-  var grid = Grid([flexible_a, flexible_b, Column { ..wide_c, min_width: 40 }], with_button)
-  grid.resize("b", 61)
-  expect summary(grid.layout(180)) == "a:80 b:61, hidden c, viewport 136, button 44, scrolls 5"
-}
-
-test "narrowing a column that's kept beside the button can make room for them all" {
-  var grid = Grid([a, b, Column { ..wide_c, min_width: 40 }], with_button)
-  expect summary(grid.layout(300)) == "a:200 b:60, hidden c, viewport 256, button 44, scrolls 4"
-
-  grid.resize("b", 60)
-  expect summary(grid.layout(300)) == "a:200 b:60 c:40, viewport 300"
-}

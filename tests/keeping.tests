@@ -1,7 +1,31 @@
 // Which columns stay beside the button, though it leaves them no room.
 
-import datagrid { Column, Grid, Options }
-import ./helpers { a, b, c, summary, with_button }
+import datagrid { Column, Frame, Grid, Options }
+import ./helpers { a, b, c, flexible_a, flexible_b, summary, with_button }
+
+const narrow_b = Column { ..b, header_width: 60 }  // Its natural width is its minimum.
+const squeezable_c = Column { ..c, header_width: 100 }
+
+test "the button that a drag brings in doesn't hide the dragged column" {
+  var grid = Grid([a, narrow_b, squeezable_c], with_button)
+  expect summary(grid.layout(300)) == "a:200 b:60 c:40, viewport 300"
+
+  grid.resize("b", 61)
+  layout = grid.layout(300)
+  expect summary(layout) == "a:200 b:61, hidden c, viewport 256, button 44, scrolls 5"
+  expect layout.view(0).columns[1].frame == Frame { x: 200, start: 200, end: 256 }
+}
+
+test "a column that's kept along with a dragged one can be dragged too" {
+  thin = Column { id: "b", min_width: 10 }
+  var grid = Grid([a, thin, Column { ..thin, id: "c" }, Column { ..thin, id: "d" }], with_button)
+  grid.resize("c", 30)
+  expect summary(grid.layout(230))
+    == "a:200 b:10 c:30, hidden d, viewport 186, button 44, scrolls 54"
+
+  grid.resize("b", 11)
+  expect summary(grid.layout(230)) == "a:200 b:11, hidden c d, viewport 186, button 44, scrolls 25"
+}
 
 test "a dragged column stays when more rows load" {
   thin = Column { ..c, min_width: 16 }
@@ -18,17 +42,20 @@ test "a dragged column stays when more rows load" {
   expect summary(grid.layout(291)) == "a:200, hidden b c d, viewport 247, button 44"
 }
 
-test "a column stays when its width is reset" {
-  var grid = Grid([a, b, c], with_button)
+test "narrowing a kept column can make room for them all, and it stays when its width is reset" {
+  var grid = Grid([a, b, each(c, squeezable_c)], with_button)
+  kept = grid.layout(300)
+  expect summary(kept) == "a:200 b:60, hidden c, viewport 256, button 44, scrolls 4"
+
   grid.resize("b", 60)
   expect summary(grid.layout(300)) == "a:200 b:60 c:40, viewport 300"
 
   grid.reset_width("b")
-  expect summary(grid.layout(300)) == "a:200 b:60, hidden c, viewport 256, button 44, scrolls 4"
+  expect grid.layout(300) == kept
 }
 
 test "a column stays when it's given a wider sample" {
-  var grid = Grid([a, Column { ..b, header_width: 60 }, c], with_button)
+  var grid = Grid([a, narrow_b, c], with_button)
   expect summary(grid.layout(300)) == "a:200 b:60 c:40, viewport 300"
 
   grid.set_samples("b", [61])
@@ -52,9 +79,12 @@ test "a column is kept from the window in which it and the rest would fit at the
 }
 
 test "a width set by hand is kept in the same windows" {
-  var grid = Grid([a, b, c], with_button)
-  grid.resize("b", 900)
-  expect summary(grid.layout(299)) == "a:200, hidden b c, viewport 255, button 44"
+  var grid = Grid([a, each(b, narrow_b), each(c, squeezable_c)], with_button)
+  for width in [60, 61, 900] {
+    grid.resize("b", width)
+    expect summary(grid.layout(299)) == "a:200, hidden b c, viewport 255, button 44"
+  }
+
   expect summary(grid.layout(300)) == "a:200 b:900, hidden c, viewport 256, button 44, scrolls 844"
 }
 
@@ -62,6 +92,12 @@ test "flexible columns give way for a kept one" {
   grid = Grid([Column { ..a, share: 1 }, b, c], with_button)
   expect summary(grid.layout(180)) == "a:80 b:60, hidden c, viewport 136, button 44, scrolls 4"
   expect summary(grid.layout(179)) == "a:135, hidden b c, viewport 135, button 44"
+}
+
+test "flexible columns give way for a kept one that's being dragged" {
+  var grid = Grid([flexible_a, flexible_b, squeezable_c], with_button)
+  grid.resize("b", 61)
+  expect summary(grid.layout(180)) == "a:80 b:61, hidden c, viewport 136, button 44, scrolls 5"
 }
 
 test "a kept column makes the table scroll past its allowance" {
