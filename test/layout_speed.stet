@@ -1,5 +1,5 @@
-// Times layouts of flexible columns. Moving one pixel at a time would miss these limits by far, and
-// they're loose enough for a slow or busy machine.
+// Times layouts of flexible columns, with and without a button. Moving one pixel at a time would
+// miss these limits by far, and they're loose enough for a slow or busy machine.
 
 import datagrid { Column, Grid, Options, Width }
 
