@@ -1,5 +1,5 @@
 import datagrid { Column, Frame, Grid, Options }
-import ./helpers { a, b, flexible_a, flexible_b, hidden, summary, wide_c, widths, with_button }
+import ./helpers { a, b, c, flexible_a, flexible_b, hidden, summary, wide_c, widths, with_button }
 
 test "there's no button while every column is in the table" {
   grid = Grid([flexible_a, flexible_b, wide_c], with_button)
@@ -87,4 +87,13 @@ test "the button may be as wide as the largest viewport" {
   huge = Column { id: "huge", priority: 9, min_width: widest }
   layout = Grid([huge, wide_c], Options { button_width: widest }).layout(widest)
   expect summary(layout) == "huge:{widest}, hidden c, viewport 0, button {widest}, scrolls {widest}"
+}
+
+test "a drag sends the button away, and brings it back" {
+  var grid = Grid([a, c], with_button)
+  expect summary(grid.layout(230)) == "a:186, hidden c, viewport 186, button 44"
+  grid.resize("a", 190)
+  expect summary(grid.layout(230)) == "a:190 c:40, viewport 230"
+  grid.resize("a", 191)
+  expect summary(grid.layout(230)) == "a:191, hidden c, viewport 186, button 44, scrolls 5"
 }

@@ -1,5 +1,5 @@
 import datagrid { Column, Grid, Options }
-import ./helpers { hidden, plain, widths }
+import ./helpers { a, b, c, hidden, plain, widths, with_button }
 
 fn ranked(options: Options = Options {}) -> Grid {
   Grid(
@@ -85,4 +85,15 @@ test "a column that was widened by hand stays while its minimum fits, and the ta
   grid.resize("note", 900)
   expect widths(grid.layout(375)) == "name:200 note:900" and grid.layout(375).max_scroll() == 725
   expect hidden(grid.layout(239)) == "note"
+}
+
+test "changes to hidden columns wait for them" {
+  var grid = Grid([a, b, c], with_button)
+  before = grid.layout(250)
+  expect widths(before) == "a:200" and hidden(before) == "b c"
+
+  grid.set_samples("b", [160, 170])
+  grid.resize("c", 55)
+  expect grid.layout(250) == before
+  expect widths(grid.layout(425)) == "a:200 b:170 c:55"
 }

@@ -1,12 +1,5 @@
-import datagrid { Column, Grid, Layout, Span }
-import ./helpers { fixed, plain }
-
-// Lists each row's spans, with the positions of the columns under them.
-fn spans(layout: Layout) -> List<Text> {
-  layout.header_rows.map(row => {
-    row.map(span => "{span.label}:{span.first}..{span.first + span.count}").join(" ")
-  })
-}
+import datagrid { Column, Grid, Span }
+import ./helpers { fixed, plain, spans }
 
 fn grouped(id: Str, take groups: List<Text>) -> Column { Column { ..plain(id), groups } }
 

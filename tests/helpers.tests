@@ -38,3 +38,21 @@ pub fn summary(layout: Layout) -> Text {
   if layout.max_scroll() != 0 { text.add(", scrolls {layout.max_scroll()}") }
   text
 }
+
+// Draws the table as in "<a b c>", where a is pinned on the left and c on the right.
+pub fn pins(layout: Layout) -> Text {
+  layout.table
+    .map(placed => match placed.pin {
+      some(:left) => "<{placed.id}"
+      some(:right) => "{placed.id}>"
+      none => placed.id
+    })
+    .join(" ")
+}
+
+// Lists each row's spans, with the positions of the columns under them.
+pub fn spans(layout: Layout) -> List<Text> {
+  layout.header_rows.map(row => {
+    row.map(span => "{span.label}:{span.first}..{span.first + span.count}").join(" ")
+  })
+}

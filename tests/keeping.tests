@@ -1,7 +1,7 @@
 // Which columns stay beside the button, though it leaves them no room.
 
 import datagrid { Column, Frame, Grid, Options }
-import ./helpers { a, b, c, flexible_a, flexible_b, summary, with_button }
+import ./helpers { a, b, c, flexible_a, flexible_b, pins, spans, summary, with_button }
 
 const narrow_b = Column { ..b, header_width: 60 }  // Its natural width is its minimum.
 const squeezable_c = Column { ..c, header_width: 100 }
@@ -123,4 +123,24 @@ test "the most important column isn't narrowed for a kept one, even with no room
   thin = Column { id: "a", min_width: 20, header_width: 30 }
   grid = Grid([thin, Column { ..thin, id: "b" }, Column { id: "c", min_width: 1 }], with_button)
   expect summary(grid.layout(51)) == "a:30 b:20, hidden c, viewport 7, button 44, scrolls 43"
+}
+
+test "a flexible column is kept" {
+  d = Column { id: "d", min_width: 1 }
+  grid = Grid([a, Column { ..b, share: 1 }, Column { ..c, header_width: 90 }, d], with_button)
+  expect summary(grid.layout(301))
+    == "a:200 b:60 c:40, hidden d, viewport 257, button 44, scrolls 43"
+  expect summary(grid.layout(300)) == "a:200, hidden b c d, viewport 256, button 44"
+}
+
+test "a kept column holds its pin" {
+  columns = [Column { ..a, groups: ["G"] }, Column { ..b, groups: ["G"], pin: :right }, c]
+  layout = Grid(columns, with_button).layout(300)
+  expect summary(layout) == "a:200 b:60, hidden c, viewport 256, button 44, scrolls 4"
+  expect pins(layout) == "a b>" and spans(layout) == ["G:0..1 G:1..2"]
+
+  view = layout.view(each(0, 4))
+  in_sight = [(0, 196), (196, 256)]
+  expect view.columns.map(seen => (seen.frame.start, seen.frame.end)) == in_sight
+  expect view.header_rows[0].map(seen => (seen.frame.start, seen.frame.end)) == in_sight
 }

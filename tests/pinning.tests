@@ -1,16 +1,5 @@
-import datagrid { Column, Grid, Layout, Options, UnknownColumn }
-import ./helpers { a, b, fixed, hidden, plain, widths }
-
-// Draws the table as in "<a b c>", where a is pinned on the left and c on the right.
-fn pins(layout: Layout) -> Text {
-  layout.table
-    .map(placed => match placed.pin {
-      some(:left) => "<{placed.id}"
-      some(:right) => "{placed.id}>"
-      none => placed.id
-    })
-    .join(" ")
-}
+import datagrid { Column, Grid, Options, UnknownColumn }
+import ./helpers { a, b, c, fixed, hidden, pins, plain, widths, with_button }
 
 fn both_sides() -> Grid {
   Grid(
@@ -89,4 +78,19 @@ test "a minimum scrolling width of 0 counts as 1" {
 
   pinned = grid.layout(201)
   expect pins(pinned) == "<a b" and pinned.scrolling_width() == 1
+}
+
+test "narrowing brings a pin back" {
+  columns = [Column { ..a, pin: :left }, b, Column { ..c, pin: :right }]
+  grid = Grid(columns.map(column => Column { ..column, always_shown: true }), with_button)
+  expect pins(grid.layout(360)) == "<a b c>"
+  expect pins(grid.layout(each(359, 320))) == "<a b c"
+  expect pins(grid.layout(each(319, 160))) == "a b c>"
+  expect pins(grid.layout(159)) == "a b c"
+}
+
+test "pins don't reorder the detail row" {
+  grid = Grid([a, Column { ..b, pin: :right }, Column { ..c, pin: :left }], with_button)
+  expect widths(grid.layout(390)) == "c:40 a:200 b:150"
+  expect widths(grid.layout(250)) == "a:200" and hidden(grid.layout(250)) == "b c"
 }

@@ -1,5 +1,5 @@
 import datagrid { Column, Grid, UnknownColumn }
-import ./helpers { widths }
+import ./helpers { a, b, widths, with_button }
 
 fn one_column() -> Grid { Grid([Column { id: "a", min_width: 50, max_width: 300 }]) }
 
@@ -39,4 +39,14 @@ test "each column has its own width set by hand" {
 
   grid.reset_width("b")
   expect grid.manual_width("b") is none and grid.manual_width("c") == 90
+}
+
+test "a resized column's left edge moves" {
+  var grid = Grid([Column { ..a, share: 1 }, b], with_button)
+  before = grid.layout(1000).table[1]
+  expect before.width == 150 and before.offset == 850
+
+  grid.resize("b", 200)
+  after = grid.layout(1000).table[1]
+  expect after.width == 200 and after.offset == 800
 }

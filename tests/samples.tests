@@ -1,5 +1,5 @@
 import datagrid { Column, Grid, UnknownColumn, Width }
-import ./helpers { widths }
+import ./helpers { a, b, c, widths, with_button }
 
 test "a column fits its latest samples, within its header and limits" {
   var grid = Grid([Column { id: "a", header_width: 60, max_width: 200 }, Column { id: "b" }])
@@ -31,4 +31,13 @@ test "every cell of a long sample counts, wherever it is" {
   var grid = Grid([Column { id: "a" }])
   grid.set_samples("a", cells)
   expect widths(grid.layout(1000)) == "a:150"
+}
+
+test "new samples move where filling starts" {
+  var grid = Grid([Column { ..a, share: 1 }, Column { ..b, share: 1 }, c], with_button)
+  expect widths(grid.layout(600)) == "a:305 b:255 c:40"
+
+  grid.set_samples("b", [240, 250, 900])
+  expect widths(grid.layout(600)) == "a:255 b:305 c:40"
+  expect widths(grid.layout(450)) == "a:200 b:210 c:40"
 }
