@@ -122,8 +122,8 @@ fn Known.counted(self) -> Int {
 }
 
 // Starts with every column, and squeezes or drops the least important until they fit, or it's one
-// of the `held`. The flexible ones that stay are at their natural widths.
-fn starting_widths(session: Session, viewport: Int, held: [Int] = []) -> Map<Int, Int> {
+// of the `kept`. The flexible ones that stay are at their natural widths.
+fn starting_widths(session: Session, viewport: Int, kept: [Int] = []) -> Map<Int, Int> {
   known = session.known
   var widths = Map.of_pairs(List.filled_by(known.size, index => (index, known[index].wanted())))
   loop {
@@ -132,7 +132,7 @@ fn starting_widths(session: Session, viewport: Int, held: [Int] = []) -> Map<Int
     others = widths.keys().filter(index => index != least).sum(index => known[index].counted())
     left_over = viewport + session.options.scroll_allowance - others
     minimum = known[least].column.min_width
-    if left_over >= minimum or widths.size == 1 or held.has(least) {
+    if left_over >= minimum or widths.size == 1 or kept.has(least) {
       can_be_squeezed = known[least].manual is none and not known[least].is_flexible()
       if can_be_squeezed and left_over < known[least].wanted() {
         widths[least] = max(left_over, minimum)
@@ -173,11 +173,11 @@ fn expected_widths(session: Session, window: Int) -> Map<Int, Int> {
   known = session.known
   natural = known.map(each => each.wanted())
   viewport = window - expected_button(session, window)
-  held = List.filled_by(known.size, index => index).filter(index => is_kept(session, index, window))
+  kept = List.filled_by(known.size, index => index).filter(index => is_kept(session, index, window))
   with_room = starting_widths(session, viewport)
 
-  var widths = starting_widths(session, viewport, held)
-  for index in held {
+  var widths = starting_widths(session, viewport, kept)
+  for index in kept {
     is_only_kept = not with_room.has(index)
     if is_only_kept and known[index].manual is none {
       widths[index] = known[index].column.min_width
@@ -261,7 +261,7 @@ fn expected_pins(session: Session, layout: Layout) -> List<Side?> {
 
     next = fronts
         .filter(at => layout.table[at].width <= spare)
-        .max_by(at => (columns[at].always_shown, columns[at].priority, -layout.table[at].index))
+        .max_by(at => session.importance(layout.table[at].index))
       else break
 
     pins[next] = columns[next].pin
@@ -450,28 +450,6 @@ test "scrolling brings every pixel of the table into sight" (
   }
 }
 
-// Like the test of widening, this doesn't use the model.
-test "no drag hides the column that's being dragged, or one that's more important" (
-  recipes: List<Recipe>,
-  limits: Limits,
-  steps: List<Step>,
-) {
-  session = play(recipes.first_items(5), limits, steps)
-  for index, known in session.known {
-    var dragged = copy session.grid
-    for width in [known.column.min_width, known.wanted() + 1, known.column.max_width] {
-      before = copy dragged
-      dragged.resize(known.column.id, width)
-      for viewport in 0..=widest_viewport {
-        if before.layout(viewport).table.any(placed => placed.index == index) {
-          detail = dragged.layout(viewport).detail
-          expect detail.all(entry => session.importance(entry.index) < session.importance(index))
-        }
-      }
-    }
-  }
-}
-
 test "a change to a column's width only moves less important ones in or out" (
   recipes: List<Recipe>,
   limits: Limits,
@@ -480,14 +458,20 @@ test "a change to a column's width only moves less important ones in or out" (
 ) {
   session = play(each(recipes, without_shares(recipes)).first_items(5), limits, steps)
   for index, known in session.known {
-    var resized = copy session.grid, reset = copy session.grid, sampled = copy session.grid
-    resized.resize(known.column.id, width)
+    var reset = copy session.grid, sampled = copy session.grid, dragged = copy session.grid
     reset.reset_width(known.column.id)
     sampled.set_samples(known.column.id, [width])
+    var changed: List<Grid> = [reset, sampled]
+    for to in [width, known.column.min_width, known.wanted() + 1, known.column.max_width] {
+      dragged.resize(known.column.id, to)
+      changed.push(dragged)
+    }
+
     for viewport in 0..=widest_viewport {
       before = hidden_down_to(session, index, session.grid.layout(viewport))
-      for changed in [resized, reset, sampled] {
-        expect hidden_down_to(session, index, changed.layout(viewport)) == before
+      expect before.is_empty() or before.has(known.column.id)
+      for grid in changed {
+        expect hidden_down_to(session, index, grid.layout(viewport)) == before
       }
     }
   }
