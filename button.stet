@@ -4,15 +4,8 @@ part proofs/button
 
 import ./column { ColumnState, Width, by_importance, most_columns }
 import ./fitting { is_ahead, reserved_ahead }
-import ./layout { Options }
-
-pub data Space {
-  button_width: Width,
-  viewport: Width,  // What the button leaves.
-  room: Int,        // That, plus the scroll allowance.
-  // Decides which columns stay. It's only more than `room` to keep one that the button would hide.
-  fitting_room: Int,
-} where viewport <= room <= fitting_room
+import ./options { Options }
+import ./space { Space }
 
 pub fn divide(columns: [ColumnState], options: Options, window: Width) -> Space {
   proved require columns.size <= most_columns

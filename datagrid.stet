@@ -14,16 +14,18 @@ import ./fitting
 import ./flexing
 import ./headers
 import ./layout
+import ./options
 import ./pinning
+import ./placing
 import ./scrolling
 
 pub type Width = column.Width
 pub type Side = column.Side
 pub type Column = column.Column
-pub type Options = layout.Options
+pub type Options = options.Options
 pub type Layout = layout.Layout
-pub type Placed = layout.Placed
-pub type Hidden = layout.Hidden
+pub type Placed = placing.Placed
+pub type Hidden = placing.Hidden
 pub type Span = headers.Span
 pub type View = scrolling.View
 pub type VisibleColumn = scrolling.VisibleColumn
@@ -330,7 +332,7 @@ pub fn Grid.layout(self, viewport: Int) -> Layout {
 
   claim result.table.is_empty() == @columns.is_empty()
 
-  claim layout.are_in_order(result.table, @columns)
+  claim placing.are_in_order(result.table, @columns)
   claim every at in 1..result.detail.size { result.detail[at - 1].index < result.detail[at].index }
 
   claim headers.are_headers_of(result.header_rows, result.table, @columns)

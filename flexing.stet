@@ -6,9 +6,9 @@
 
 part proofs/flexing
 
-import ./button { Space }
 import ./column { ColumnState, Width, by_importance, largest_share, most_columns, widest }
 import ./fitting { is_ahead }
+import ./space { Space }
 
 // A column with a share of 1 gains a pixel in this many levels. Two values of gain / share that
 // differ at all are then at least a level apart, so only exact equals gain at the same level.

@@ -1,7 +1,7 @@
 // Works out the spans of grouped headers.
 
 import ./column { ColumnState, Side, most_columns }
-import ./layout { Placed }
+import ./placing { Placed }
 
 // A group's header, over neighboring columns of the table.
 pub data Span {

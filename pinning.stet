@@ -1,7 +1,7 @@
 // Decides which of the columns that ask to be pinned really are.
 
 import ./column { ColumnState, outranks }
-import ./layout { Placed, part_of }
+import ./placing { Placed, part_of }
 
 // Pins as many columns as fit in `room`. It works inward from the table's two edges, so a column
 // that's refused is next to the scrolling part, and joins it without changing places.

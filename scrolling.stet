@@ -4,7 +4,8 @@ part proofs/scrolling
 
 import ./column { Side }
 import ./headers { Span }
-import ./layout { Layout, Placed, is_over_its_columns, lie_side_by_side, right_edge }
+import ./layout { Layout, is_over_its_columns }
+import ./placing { Placed, lie_side_by_side, right_edge }
 
 // Where a column or a span is on screen, measured from the viewport's left edge.
 pub data Frame {
