@@ -7,6 +7,7 @@ must not panic
 
 part proofs/datagrid
 
+import ./arranging
 import ./button
 import ./column { ColumnState, largest_share, most_columns, widest }
 import ./content
@@ -17,7 +18,6 @@ import ./layout
 import ./options
 import ./pinning
 import ./placing
-import ./scrolling
 
 pub type Width = column.Width
 pub type Side = column.Side
@@ -27,10 +27,10 @@ pub type Layout = layout.Layout
 pub type Placed = placing.Placed
 pub type Hidden = placing.Hidden
 pub type Span = headers.Span
-pub type View = scrolling.View
-pub type VisibleColumn = scrolling.VisibleColumn
-pub type VisibleSpan = scrolling.VisibleSpan
-pub type Frame = scrolling.Frame
+pub type View = layout.View
+pub type VisibleColumn = layout.VisibleColumn
+pub type VisibleSpan = layout.VisibleSpan
+pub type Frame = layout.Frame
 
 // Each case holds the id of the column at fault.
 pub type InvalidColumn = duplicate_id(Text) | invalid_limits(Text) | invalid_share(Text)
@@ -267,7 +267,7 @@ pub fn Grid.layout(self, viewport: Int) -> Layout {
 
   // These let a proof compare two layouts.
   spec space = button.space_in(@columns, @options, window)
-  spec widths = layout.final_widths(@columns, space)
+  spec widths = arranging.final_widths(@columns, space)
   claim flexing.are_final(@columns, widths, space)
   claim every placed in result.table { placed.width == flexing.width_or_zero(widths, placed.index) }
 
@@ -360,9 +360,8 @@ pub fn Grid.layout(self, viewport: Int) -> Layout {
   claim every scroll: Int {
     if result.view(scroll) returns view {
       minimum = min(least_scrolling, left)
-      left - scrolling.drawn_width(view.columns, pinned: true) >= minimum
-        and scrolling.drawn_width(view.columns, pinned: false)
-          >= min(minimum, result.width - pinned)
+      left - layout.drawn_width(view.columns, pinned: true) >= minimum
+        and layout.drawn_width(view.columns, pinned: false) >= min(minimum, result.width - pinned)
     }
   }
 
@@ -397,7 +396,11 @@ pub fn Grid.layout(self, viewport: Int) -> Layout {
   proof fitting.some_column_stays(@columns, fitting_room)
   proof fitting.all_stay_given_room(@columns, full_room)
 
-  layout.arrange(@columns, @options, button.divide(@columns, @options, viewport.clamp(0, widest)))
+  arranging.arrange(
+    @columns,
+    @options,
+    button.divide(@columns, @options, viewport.clamp(0, widest)),
+  )
 }
 
 fn Grid.index_of(self, id: Str) -> Size fails UnknownColumn {

@@ -1,16 +1,12 @@
-// Where everything goes at one viewport width.
+// Where everything goes in one window. Its `view` is in scrolling.stet, which is a part of this
+// module because all of a type's methods have to be in one.
 
-part proofs/layout
+part scrolling, proofs/layout, proofs/scrolling
 
-import ./button
 import ./column { ColumnState, Side, Width, most_columns }
-import ./fitting
-import ./flexing
 import ./headers { Span }
-import ./options { Options }
 import ./pinning
 import ./placing { Hidden, Placed, lie_side_by_side, right_edge }
-import ./scrolling { View }
 import ./space { Space }
 
 pub type Layout {
@@ -39,96 +35,31 @@ pub fn Layout.scrolling_width(self) -> Int { @viewport - @left_width - @right_wi
 // Returns the scroll position at which the table's right edge is in sight.
 pub fn Layout.max_scroll(self) -> Int { max(@width - @viewport, 0) }
 
-// Returns what's in sight at a scroll position. One past either end, which a touch screen or a
-// resize can leave behind, counts as that end.
-pub fn Layout.view(self, scroll: Int) -> View {
-  claim result.scroll == max(min(scroll, @width - @viewport), 0)
-  claim every seen in result.columns {
-    @table.has(seen.column) and scrolling.is_framed(seen, self, result.scroll)
-  }
+// Puts the results of arranging.stet's steps together, and measures the table and its pinned parts.
+pub fn assemble(
+  columns: [ColumnState],
+  space: Space,
+  take table: List<Placed>,
+  take detail: List<Hidden>,
+  take header_rows: List<List<Span>>,
+) -> Layout {
+  proved require table.size <= most_columns, every placed in table { placed.width >= 1 }
+  proved require lie_side_by_side(table), headers.are_headers_of(header_rows, table, columns)
+  proved require pinning.pins_are_at_the_ends(table), pinning.pinned_total(table) <= space.viewport
 
-  claim scrolling.leaves_nothing_out(result, self)
-  claim scrolling.fill(result.columns, min(@viewport, @width))
-  claim scrolling.headers_follow_columns(result, self)
-
-  scrolling.view_at(self, scroll)
-}
-
-internal fn arrange(columns: [ColumnState], options: Options, space: Space) -> Layout {
-  proved require columns.size <= most_columns
-
-  claim every index in 0..columns.size {
-    result.table.count(each => each.index == index)
-        + result.detail.count(each => each.index == index)
-      == 1
-  }
-
-  claim every index in 0..columns.size {
-    stays = fitting.stays(columns, index, space.fitting_room)
-    result.table.any(each => each.index == index) == stays
-      and result.detail.any(each => each.index == index) != stays
-  }
-
-  claim result.detail.is_empty() == button.all_stay(columns, space.fitting_room)
-  claim result.width == flexing.total(final_widths(columns, space))
-  claim every each in result.table {
-    final_widths(columns, space).get(each.index) is some(some(width)) and each.width == width
-  }
-
-  widths = final_widths(columns, space)
-  var placed = placing.place(columns, widths)
-  pinning.pin_within(edit placed, columns, space.viewport - max(options.min_scrolling_width, 1))
-  header_rows = headers.header_rows(placed, columns)
-
-  proof parts_follow_pins(placed)
-  proof spans_follow_columns(header_rows, placed, columns)
+  proof parts_follow_pins(table)
+  proof spans_follow_columns(header_rows, table, columns)
 
   Layout {
     viewport: space.viewport,
     button_width: space.button_width,
-    detail: placing.detail_row(columns, widths),
+    detail,
     header_rows,
-    width: placed.sum(each => each.width),
-    left_width: pinned_width(placed, :left),
-    right_width: pinned_width(placed, :right),
-    table: placed,
+    width: table.sum(placed => placed.width),
+    left_width: pinned_width(table, :left),
+    right_width: pinned_width(table, :right),
+    table,
   }
-}
-
-// Returns a width for each column, or none if it goes to the detail row.
-internal fn final_widths(columns: [ColumnState], space: Space) -> List<Width?> {
-  proved require columns.size <= most_columns
-
-  claim never panics
-  claim terminates
-
-  claim flexing.are_final(columns, result, space)
-  claim flexing.total(result) <= space.room
-    or flexing.total(result) == fitting.total_width(columns, space.room, space.fitting_room)
-  claim every index in 0..columns.size {
-    if fitting.stays(columns, index, space.fitting_room)
-        and not fitting.stays(columns, index, space.room) {
-      flexing.total(result) > space.room
-    }
-  } by {
-    flexing.a_kept_column_overflows(columns, result, space, index)
-  }
-
-  claim if columns.sum(state => state.wanted_width()) <= space.room {
-    every index, state in columns {
-      if state.is_flexible() and result.get(index) is some(some(width)) {
-        width >= state.wanted_width()
-      }
-    }
-  }
-
-  Space { viewport, room, fitting_room, .. } = space
-  widths = flexing.flex(columns, fitting.fit(columns, room, fitting_room), viewport, room)
-
-  // These give the claims on the total, and on having room for every column.
-  proof flexing.flexing_stays_within_room(columns, widths, space)
-  proof flexing.none_gives_way_given_room(columns, widths, space)
-  widths
 }
 
 fn pinned_width(placed: [Placed], side: Side) -> Int {
@@ -153,7 +84,7 @@ spec fn is_in_part(placed: Placed, left_end: Int, right_start: Int, width: Int) 
 }
 
 // A span starts and ends with its columns, and is pinned as they are.
-pub spec fn is_over_its_columns(span: Span, placed: [Placed]) -> Bool {
+spec fn is_over_its_columns(span: Span, placed: [Placed]) -> Bool {
   end = span.first + span.count
   span.first < end <= placed.size
     and span.width >= 1

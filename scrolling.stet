@@ -1,11 +1,6 @@
 // What can be seen of a layout at one horizontal scroll position.
 
-part proofs/scrolling
-
-import ./column { Side }
-import ./headers { Span }
-import ./layout { Layout, is_over_its_columns }
-import ./placing { Placed, lie_side_by_side, right_edge }
+part of layout
 
 // Where a column or a span is on screen, measured from the viewport's left edge.
 pub data Frame {
@@ -21,35 +16,38 @@ pub data VisibleSpan { span: Span, frame: Frame }
 // The columns and spans that are at least partly in sight, from left to right.
 pub data View { scroll: Int, columns: List<VisibleColumn>, header_rows: List<List<VisibleSpan>> }
 
-pub fn view_at(layout: Layout, requested: Int) -> View {
+// Returns what's in sight at a scroll position. One past either end, which a touch screen or a
+// resize can leave behind, counts as that end.
+pub fn Layout.view(self, scroll: Int) -> View {
+  claim result.scroll == max(min(scroll, @width - @viewport), 0)
   claim every seen in result.columns {
-    layout.table.has(seen.column) and is_framed(seen, layout, result.scroll)
+    @table.has(seen.column) and is_framed(seen, self, result.scroll)
   }
 
-  claim leaves_nothing_out(result, layout)
+  claim leaves_nothing_out(result, self)
 
   // The columns fill the viewport as far as the table reaches, and none is drawn over another.
-  claim fill(result.columns, min(layout.viewport, layout.width))
+  claim fill(result.columns, min(@viewport, @width))
 
   // The scrolling columns get all that the pinned ones leave, if they're wide enough to fill it.
-  claim drawn_width(result.columns, pinned: true) == layout.left_width + layout.right_width
+  claim drawn_width(result.columns, pinned: true) == @left_width + @right_width
   claim drawn_width(result.columns, pinned: false)
-    == min(layout.viewport, layout.width) - layout.left_width - layout.right_width
+    == min(@viewport, @width) - @left_width - @right_width
 
-  claim headers_follow_columns(result, layout)
+  claim headers_follow_columns(result, self)
 
-  scroll = requested.clamp(0, layout.max_scroll())
-  columns = layout.table.filter_map(column => visible_column(layout, scroll, column))
-  proof columns_fill_the_screen(layout, scroll, layout.table.size)
+  scrolled = scroll.clamp(0, @max_scroll())
+  columns = @table.filter_map(column => visible_column(self, scrolled, column))
+  proof columns_fill_the_screen(self, scrolled, @table.size)
 
-  header_rows = layout.header_rows.map(row => visible_spans(layout, scroll, row))
-  prove every depth, row in layout.header_rows {
-    are_over_their_columns(header_rows[depth], row, columns, min(layout.viewport, layout.width))
+  header_rows = @header_rows.map(row => visible_spans(self, scrolled, row))
+  prove every depth, row in @header_rows {
+    are_over_their_columns(header_rows[depth], row, columns, min(@viewport, @width))
   } by {
-    spans_stay_over_columns(layout, scroll, row, header_rows[depth], columns)
+    spans_stay_over_columns(self, scrolled, row, header_rows[depth], columns)
   }
 
-  View { scroll, columns, header_rows }
+  View { scroll: scrolled, columns, header_rows }
 }
 
 fn visible_column(layout: Layout, scroll: Int, column: Placed) -> VisibleColumn? {
@@ -93,7 +91,7 @@ fn frame_of(layout: Layout, scroll: Int, pin: Side?, offset: Int, width: Int) ->
 
 // A pinned column is wholly in sight wherever the table is scrolled to, and the others move with
 // it.
-pub spec fn is_framed(seen: VisibleColumn, layout: Layout, scroll: Int) -> Bool {
+spec fn is_framed(seen: VisibleColumn, layout: Layout, scroll: Int) -> Bool {
   Frame { x, start, end } = seen.frame
   column = seen.column
   is_whole = start == x and end == x + column.width
@@ -106,7 +104,7 @@ pub spec fn is_framed(seen: VisibleColumn, layout: Layout, scroll: Int) -> Bool 
 }
 
 // The view has each pinned column, and all that's scrolled to between the pins of any other.
-pub spec fn leaves_nothing_out(view: View, layout: Layout) -> Bool {
+spec fn leaves_nothing_out(view: View, layout: Layout) -> Bool {
   every column in layout.table {
     x = column.offset - view.scroll
     start = max(x, layout.left_width)
@@ -124,7 +122,7 @@ pub spec fn leaves_nothing_out(view: View, layout: Layout) -> Bool {
 }
 
 // Each row of headers is drawn over the columns that it belongs to.
-pub spec fn headers_follow_columns(view: View, layout: Layout) -> Bool {
+spec fn headers_follow_columns(view: View, layout: Layout) -> Bool {
   view.header_rows.size == layout.header_rows.size and every depth, row in layout.header_rows {
     are_over_their_columns(
       view.header_rows[depth],
@@ -170,7 +168,7 @@ spec fn is_under(column: Placed, span: Span) -> Bool {
 }
 
 // What's in sight of the columns runs from 0 to `end`, with no gap or overlap.
-pub spec fn fill(columns: [VisibleColumn], end: Int) -> Bool {
+spec fn fill(columns: [VisibleColumn], end: Int) -> Bool {
   end_of(columns) == end
     and every position, seen in columns { seen.frame.start == end_of(columns[..position]) }
 }

@@ -67,8 +67,8 @@ internal proof fn the_same_columns_are_no_narrower(grid: Grid, narrow: Int, wide
         prove every now in after.table { before.table.any(was => was.index == now.index) }
         flexing.widening_takes_nothing_away(
           grid.columns,
-          layout.final_widths(grid.columns, less),
-          layout.final_widths(grid.columns, more),
+          arranging.final_widths(grid.columns, less),
+          arranging.final_widths(grid.columns, more),
           less,
           more,
         )

@@ -1,4 +1,4 @@
-part of scrolling
+part of layout
 
 // Where a point of the table is on screen. One that's out of sight is at the edge that hides it.
 spec fn on_screen(layout: Layout, scroll: Int, offset: Int) -> Int {

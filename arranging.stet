@@ -1,0 +1,77 @@
+// Takes the columns through each step of a layout in turn: fitting, flexing, placing, pinning and
+// headers.
+
+import ./button
+import ./column { ColumnState, Width, most_columns }
+import ./fitting
+import ./flexing
+import ./headers
+import ./layout { Layout }
+import ./options { Options }
+import ./pinning
+import ./placing
+import ./space { Space }
+
+pub fn arrange(columns: [ColumnState], options: Options, space: Space) -> Layout {
+  proved require columns.size <= most_columns
+
+  claim every index in 0..columns.size {
+    result.table.count(each => each.index == index)
+        + result.detail.count(each => each.index == index)
+      == 1
+  }
+
+  claim every index in 0..columns.size {
+    stays = fitting.stays(columns, index, space.fitting_room)
+    result.table.any(each => each.index == index) == stays
+      and result.detail.any(each => each.index == index) != stays
+  }
+
+  claim result.detail.is_empty() == button.all_stay(columns, space.fitting_room)
+  claim result.width == flexing.total(final_widths(columns, space))
+  claim every each in result.table {
+    final_widths(columns, space).get(each.index) is some(some(width)) and each.width == width
+  }
+
+  widths = final_widths(columns, space)
+  var placed = placing.place(columns, widths)
+  pinning.pin_within(edit placed, columns, space.viewport - max(options.min_scrolling_width, 1))
+  header_rows = headers.header_rows(placed, columns)
+  layout.assemble(columns, space, placed, placing.detail_row(columns, widths), header_rows)
+}
+
+// Returns a width for each column, or none if it goes to the detail row.
+pub fn final_widths(columns: [ColumnState], space: Space) -> List<Width?> {
+  proved require columns.size <= most_columns
+
+  claim never panics
+  claim terminates
+
+  claim flexing.are_final(columns, result, space)
+  claim flexing.total(result) <= space.room
+    or flexing.total(result) == fitting.total_width(columns, space.room, space.fitting_room)
+  claim every index in 0..columns.size {
+    if fitting.stays(columns, index, space.fitting_room)
+        and not fitting.stays(columns, index, space.room) {
+      flexing.total(result) > space.room
+    }
+  } by {
+    flexing.a_kept_column_overflows(columns, result, space, index)
+  }
+
+  claim if columns.sum(state => state.wanted_width()) <= space.room {
+    every index, state in columns {
+      if state.is_flexible() and result.get(index) is some(some(width)) {
+        width >= state.wanted_width()
+      }
+    }
+  }
+
+  Space { viewport, room, fitting_room, .. } = space
+  widths = flexing.flex(columns, fitting.fit(columns, room, fitting_room), viewport, room)
+
+  // These give the claims on the total, and on having room for every column.
+  proof flexing.flexing_stays_within_room(columns, widths, space)
+  proof flexing.none_gives_way_given_room(columns, widths, space)
+  widths
+}
