@@ -2,8 +2,8 @@
 
 part proofs/button
 
-import ./column { ColumnState, Width, by_importance, most_columns }
-import ./fitting { is_ahead, reserved_ahead }
+import ./column { ColumnState, Width, by_importance, is_ahead, is_by_importance, most_columns }
+import ./fitting { reserved_ahead, reserved_up_to }
 import ./options { Options }
 import ./space { Space }
 
@@ -131,7 +131,7 @@ spec fn least_room_for_kept(columns: [ColumnState], full_room: Int, count: Int) 
   if count <= 0 { return 0 }
   others = least_room_for_kept(columns, full_room, count - 1)
   if not is_kept(columns, count - 1, full_room) { return others }
-  proof all_need_more_than_one(columns, count - 1)
+  proof keeping_needs_room_to_stay(columns, count - 1)
   max(others, room_to_stay(columns, count - 1))
 }
 

@@ -112,3 +112,18 @@ pub fn by_importance(columns: [ColumnState]) -> List<Int> {
   order.sort_with((a, b) => outranks(columns, a, b))
   order
 }
+
+// What `outranks` has to work out. The claims use this, so that a slip in one can't change both.
+pub spec fn is_ahead(columns: [ColumnState], a: Int, b: Int) -> Bool {
+  columns.get(a) is some(first)
+    and columns.get(b) is some(second)
+    and (Int(first.declared.always_shown), first.declared.priority, b)
+      > (Int(second.declared.always_shown), second.declared.priority, a)
+}
+
+// `order` has each column's index once, starting with the most important.
+pub spec fn is_by_importance(columns: [ColumnState], order: [Int]) -> Bool {
+  is_permutation(order, range_list(0, columns.size)) and every later in 0..order.size {
+    every earlier in 0..later { not is_ahead(columns, order[later], order[earlier]) }
+  }
+}

@@ -9,7 +9,7 @@ part proofs/datagrid
 
 import ./arranging
 import ./button
-import ./column { ColumnState, largest_share, most_columns, widest }
+import ./column { ColumnState, is_ahead, largest_share, most_columns, widest }
 import ./content
 import ./fitting
 import ./flexing
@@ -303,7 +303,7 @@ pub fn Grid.layout(self, viewport: Int) -> Layout {
   // always shown, or its width was set by hand, or it's at its minimum and is alone or only kept.
   claim if result.width > room {
     every last in result.table {
-      if not result.table.any(other => fitting.is_ahead(@columns, last.index, other.index)) {
+      if not result.table.any(other => is_ahead(@columns, last.index, other.index)) {
         state = @columns[last.index]
         state.declared.always_shown
           or state.manual_width is not none
@@ -322,9 +322,7 @@ pub fn Grid.layout(self, viewport: Int) -> Layout {
       state = @columns[placed.index]
       placed.width == (state.manual_width else state.declared.min_width)
         and result.width > room
-        and if not result.table.any(
-          other => fitting.is_ahead(@columns, placed.index, other.index)
-        ) {
+        and if not result.table.any(other => is_ahead(@columns, placed.index, other.index)) {
           result.width - room < result.button_width + placed.width - state.declared.min_width
         }
     }
@@ -367,7 +365,7 @@ pub fn Grid.layout(self, viewport: Int) -> Layout {
 
   prove every a in 0..@columns.size {
     every b in 0..@columns.size {
-      if fitting.is_ahead(@columns, a, b) and @shows(b, window) { @shows(a, window) }
+      if is_ahead(@columns, a, b) and @shows(b, window) { @shows(a, window) }
     }
   } by {
     fitting.those_behind_have_more_ahead(@columns, a, b)
@@ -389,7 +387,7 @@ pub fn Grid.layout(self, viewport: Int) -> Layout {
       }
     }
   } by {
-    fitting.only_the_last_is_squeezed(@columns, last, room, fitting_room)
+    fitting.table_ends_with_the_last_to_stay(@columns, last, room, fitting_room)
     button.only_keeping_stretches_the_room(@columns, @options, window, last)
   }
 
@@ -426,7 +424,7 @@ spec fn Grid.is_unchanged_from(self, before: Grid, except: Str) -> Bool {
 spec fn Grid.moves_only_less_important(self, before: Grid, than: Str) -> Bool {
   every changed, state in before.columns {
     every index in 0..before.columns.size {
-      if state.declared.id == than and not fitting.is_ahead(before.columns, changed, index) {
+      if state.declared.id == than and not is_ahead(before.columns, changed, index) {
         every window: Width { @shows(index, window) == before.shows(index, window) }
       }
     }

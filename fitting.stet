@@ -6,7 +6,7 @@
 
 part proofs/fitting
 
-import ./column { ColumnState, Width, by_importance, most_columns }
+import ./column { ColumnState, Width, by_importance, is_ahead, is_by_importance, most_columns }
 
 // Returns a width for each column, or none if it goes to the detail row. The columns stay as if
 // they had `fitting_room`, but one that wouldn't stay in `room` is as narrow as it may be.
@@ -88,13 +88,6 @@ pub spec fn reserved_ahead(columns: [ColumnState], index: Int) -> Int {
 
 pub spec fn reserved_if_ahead(columns: [ColumnState], other: Int, index: Int) -> Int {
   if is_ahead(columns, other, index) { reserved(columns, other) } else { 0 }
-}
-
-pub spec fn is_ahead(columns: [ColumnState], a: Int, b: Int) -> Bool {
-  columns.get(a) is some(first)
-    and columns.get(b) is some(second)
-    and (Int(first.declared.always_shown), first.declared.priority, b)
-      > (Int(second.declared.always_shown), second.declared.priority, a)
 }
 
 pub spec fn reserved(columns: [ColumnState], index: Int) -> Int {

@@ -6,8 +6,11 @@
 
 part proofs/flexing
 
-import ./column { ColumnState, Width, by_importance, largest_share, most_columns, widest }
-import ./fitting { is_ahead }
+import ./column {
+  ColumnState, Width, by_importance, is_ahead, is_by_importance, largest_share, most_columns,
+  widest,
+}
+import ./fitting
 import ./space { Space }
 
 // A column with a share of 1 gains a pixel in this many levels. Two values of gain / share that

@@ -1,11 +1,5 @@
 part of button
 
-spec fn is_by_importance(columns: [ColumnState], order: [Int]) -> Bool {
-  is_permutation(order, range_list(0, columns.size)) and every later in 0..order.size {
-    every earlier in 0..later { not is_ahead(columns, order[later], order[earlier]) }
-  }
-}
-
 proof fn nothing_is_put_back_at_first(columns: [ColumnState], order: [Int]) {
   require is_by_importance(columns, order)
 
@@ -42,8 +36,8 @@ proof fn those_behind_need_more(columns: [ColumnState], a: Int, b: Int) {
   }
 }
 
-// All the columns need at least the room that any one of them does. For the last, it's the same.
-proof fn all_need_more_than_one(columns: [ColumnState], index: Int) {
+// Keeping a column needs the room in which it would stay, and the minimums of any behind it too.
+proof fn keeping_needs_room_to_stay(columns: [ColumnState], index: Int) {
   require 0 <= index < columns.size
 
   claim room_to_stay(columns, index) <= needed_to_keep(columns, index)
@@ -51,21 +45,20 @@ proof fn all_need_more_than_one(columns: [ColumnState], index: Int) {
     room_to_stay(columns, index) == needed_to_keep(columns, index)
   }
 
-  indexes = range_list(0, columns.size)
-  minimum = columns[index].declared.min_width
-  sum_differs_at(
-    indexes,
-    index,
-    other => fitting.reserved_if_ahead(columns, other, index),
-    other => fitting.reserved_if_ahead(columns, other, index)
-      + if other == index { minimum } else { 0 },
-  )
-  sum_le(
-    indexes,
-    other => fitting.reserved_if_ahead(columns, other, index)
-      + if other == index { minimum } else { 0 },
-    other => needed_by(columns, other, index),
-  )
+  claim every behind in 0..columns.size {
+    if is_ahead(columns, index, behind) {
+      room_to_stay(columns, index) < needed_to_keep(columns, index)
+    }
+  } by {
+    fitting.sum_is_less(
+      columns.size,
+      behind,
+      other => reserved_up_to(columns, other, index, columns[index].declared.min_width),
+      other => needed_by(columns, other, index),
+    )
+  }
+
+  fitting.add_own_width(columns, index, columns[index].declared.min_width)
 }
 
 pub proof fn widening_leaves_no_less(
@@ -93,8 +86,8 @@ spec fn least_important(columns: [ColumnState], count: Int) -> Int {
   if is_ahead(columns, least, count - 1) { count - 1 } else { least }
 }
 
-// Whether a column stays doesn't depend on whether there's a button, since if there's none, the
-// column would be kept beside one.
+// A column stays just if it's kept or the button leaves it room. That's so even if the button's
+// width is taken off when there's no button, since any column that then lacks room is kept.
 pub proof fn stays_by_room_or_is_kept(
   columns: [ColumnState],
   options: Options,
@@ -124,7 +117,7 @@ pub proof fn stays_by_room_or_is_kept(
   // With no button the least important column stays, and this one needs no more than that does.
   last = least_important(columns, columns.size)
   those_behind_need_more(columns, index, last)
-  all_need_more_than_one(columns, last)
+  keeping_needs_room_to_stay(columns, last)
   fitting.those_behind_have_more_ahead(columns, index, last)
 }
 
@@ -161,42 +154,12 @@ pub proof fn only_keeping_stretches_the_room(
 
   // There's a button, so some column is hidden, and its minimum is part of the full room.
   stays_by_room_or_is_kept(columns, options, window, last)
-  prove every index in 0..columns.size {
-    if is_ahead(columns, last, index) {
-      room_to_stay(columns, last) < needed_to_keep(columns, last)
-    }
-  } by {
-    those_behind_need_room_too(columns, last, index)
-  }
+  keeping_needs_room_to_stay(columns, last)
 
   prove every index in 0..columns.size {
     if is_ahead(columns, index, last) and fitting.stays(columns, last, full_room) {
       fitting.stays(columns, index, full_room)
     }
-  }
-}
-
-proof fn those_behind_need_room_too(columns: [ColumnState], kept: Int, behind: Int) {
-  claim if is_ahead(columns, kept, behind) {
-    room_to_stay(columns, kept) < needed_to_keep(columns, kept)
-  }
-
-  if is_ahead(columns, kept, behind) {
-    minimum = columns[kept].declared.min_width
-    sum_differs_at(
-      range_list(0, columns.size),
-      kept,
-      other => fitting.reserved_if_ahead(columns, other, kept),
-      other => fitting.reserved_if_ahead(columns, other, kept)
-        + if other == kept { minimum } else { 0 },
-    )
-    fitting.sum_is_less(
-      columns.size,
-      behind,
-      other => fitting.reserved_if_ahead(columns, other, kept)
-        + if other == kept { minimum } else { 0 },
-      other => needed_by(columns, other, kept),
-    )
   }
 }
 

@@ -104,12 +104,12 @@ proof fn only_less_important_move(before: Grid, after: Grid, changed: Int) {
 
   claim every index in 0..before.columns.size {
     every window: Width {
-      if not fitting.is_ahead(before.columns, changed, index) {
+      if not is_ahead(before.columns, changed, index) {
         after.shows(index, window) == before.shows(index, window)
       }
     }
   } by {
-    if not fitting.is_ahead(before.columns, changed, index) {
+    if not is_ahead(before.columns, changed, index) {
       // Neither the change nor undoing it hides the column.
       button.less_ahead_hides_nothing(before.columns, after.columns, before.options, window, index)
       button.less_ahead_hides_nothing(after.columns, before.columns, before.options, window, index)

@@ -2,15 +2,33 @@ part of fitting
 
 // In order of importance, the columns that are ahead of one are just those that come before it.
 pub proof fn sorted_prefix_is_ahead(columns: [ColumnState], order: [Int], rank: Int) {
-  require 0 <= rank < order.size, is_permutation(order, range_list(0, columns.size))
-  require every later in 0..order.size {
-    every earlier in 0..later { not is_ahead(columns, order[later], order[earlier]) }
-  }
+  require 0 <= rank < order.size, is_by_importance(columns, order)
 
   claim order[..rank].sum(other => reserved(columns, other)) == reserved_ahead(columns, order[rank])
 
   index = order[rank]
   prove order[rank..].sum(other => reserved_if_ahead(columns, other, index)) == 0
+}
+
+// What `other` reserves if it's ahead of the column at `index`, or `own` if it is that column.
+pub spec fn reserved_up_to(columns: [ColumnState], other: Int, index: Int, own: Int) -> Int {
+  reserved_if_ahead(columns, other, index) + if other == index { own } else { 0 }
+}
+
+// Turns a column's width plus what's reserved ahead of it into one sum over all the columns, which
+// can then be compared with another such sum.
+pub proof fn add_own_width(columns: [ColumnState], index: Int, own: Int) {
+  require 0 <= index < columns.size
+
+  claim range_list(0, columns.size).sum(other => reserved_up_to(columns, other, index, own))
+    == reserved_ahead(columns, index) + own
+
+  sum_differs_at(
+    range_list(0, columns.size),
+    index,
+    other => reserved_if_ahead(columns, other, index),
+    other => reserved_up_to(columns, other, index, own),
+  )
 }
 
 // If a column stays, so does every more important one. Any of those that has room has the width
@@ -39,16 +57,7 @@ pub proof fn those_behind_have_more_ahead(columns: [ColumnState], a: Int, b: Int
     reserved_ahead(columns, a) + reserved(columns, a) <= reserved_ahead(columns, b)
   }
 
-  if is_ahead(columns, a, b) {
-    indexes = range_list(0, columns.size)
-    sum_differs_at(
-      indexes,
-      a,
-      other => reserved_if_ahead(columns, other, a),
-      other => reserved_if_ahead(columns, other, a)
-        + if other == a { reserved(columns, a) } else { 0 },
-    )
-  }
+  if is_ahead(columns, a, b) { add_own_width(columns, a, reserved(columns, a)) }
 }
 
 // With room for all that the columns want, each of them stays and has what it reserves.
@@ -99,7 +108,7 @@ pub spec fn is_last_to_stay(columns: [ColumnState], last: Int, room: Int) -> Boo
 
 // Of the columns that stay, all but the least important have the width that they reserve, or less
 // if they're only kept.
-pub proof fn only_the_last_is_squeezed(
+pub proof fn table_ends_with_the_last_to_stay(
   columns: [ColumnState],
   last: Int,
   room: Int,
@@ -112,9 +121,6 @@ pub proof fn only_the_last_is_squeezed(
   }
 
   if is_last_to_stay(columns, last, fitting_room) {
-    indexes = range_list(0, columns.size)
-    width = width_in(columns, last, room, fitting_room)
-
     // Those ahead of it stay, and those behind it have left.
     prove every other in 0..columns.size {
       shown = shown_width(columns, other, room, fitting_room)
@@ -125,12 +131,7 @@ pub proof fn only_the_last_is_squeezed(
       more_important_columns_stay(columns, other, last, room, fitting_room)
     }
 
-    sum_differs_at(
-      indexes,
-      last,
-      other => reserved_if_ahead(columns, other, last),
-      other => reserved_if_ahead(columns, other, last) + if other == last { width } else { 0 },
-    )
+    add_own_width(columns, last, width_in(columns, last, room, fitting_room))
   }
 }
 
@@ -157,15 +158,10 @@ pub proof fn no_room_means_overflow(
     no_room_means_overflow(columns, other, room, fitting_room)
   } else {
     minimum = columns[index].declared.min_width
-    sum_differs_at(
-      indexes,
-      index,
-      other => reserved_if_ahead(columns, other, index),
-      other => reserved_if_ahead(columns, other, index) + if other == index { minimum } else { 0 },
-    )
+    add_own_width(columns, index, minimum)
     sum_le(
       indexes,
-      other => reserved_if_ahead(columns, other, index) + if other == index { minimum } else { 0 },
+      other => reserved_up_to(columns, other, index, minimum),
       other => shown_width(columns, other, room, fitting_room),
     )
   }
@@ -187,7 +183,7 @@ pub proof fn only_a_full_table_is_squeezed(
   if is_squeezed and not stays(columns, index, room) {
     no_room_means_overflow(columns, index, room, fitting_room)
   } else if is_squeezed {
-    only_the_last_is_squeezed(columns, index, room, fitting_room)
+    table_ends_with_the_last_to_stay(columns, index, room, fitting_room)
   }
 }
 

@@ -65,11 +65,7 @@ proof fn fair_leeways_take_turns(
 ) {
   require fitted.size == columns.size, leeways.size == columns.size, widths.size == columns.size
   require every index, state in columns { leeways[index] == leeway_of(state, fitted[index]) }
-  require is_permutation(order, range_list(0, columns.size))
-  require every later in 0..order.size {
-    every earlier in 0..later { not is_ahead(columns, order[later], order[earlier]) }
-  }
-
+  require is_by_importance(columns, order)
   require every i, a in order {
     every j, b in order {
       are_fair(leeways[a], widths[a], leeways[b], widths[b], i < j)
