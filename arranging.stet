@@ -1,7 +1,6 @@
 // Takes the columns through each step of a layout in turn: fitting, flexing, placing, pinning and
 // headers.
 
-import ./button
 import ./column { ColumnState, Width, most_columns }
 import ./fitting
 import ./flexing
@@ -22,12 +21,13 @@ pub fn arrange(columns: [ColumnState], options: Options, space: Space) -> Layout
   }
 
   claim every index in 0..columns.size {
-    stays = fitting.stays(columns, index, space.fitting_room)
+    stays = fitting.stays(columns, index, space)
     result.table.any(each => each.index == index) == stays
       and result.detail.any(each => each.index == index) != stays
   }
 
-  claim result.detail.is_empty() == button.all_stay(columns, space.fitting_room)
+  claim result.detail.is_empty()
+    == every index in 0..columns.size { fitting.stays(columns, index, space) }
   claim result.width == flexing.total(final_widths(columns, space))
   claim every each in result.table {
     final_widths(columns, space).get(each.index) is some(some(width)) and each.width == width
@@ -49,10 +49,9 @@ pub fn final_widths(columns: [ColumnState], space: Space) -> List<Width?> {
 
   claim flexing.are_final(columns, result, space)
   claim flexing.total(result) <= space.room
-    or flexing.total(result) == fitting.total_width(columns, space.room, space.fitting_room)
+    or flexing.total(result) == fitting.total_width(columns, space)
   claim every index in 0..columns.size {
-    if fitting.stays(columns, index, space.fitting_room)
-        and not fitting.stays(columns, index, space.room) {
+    if fitting.stays(columns, index, space) and not fitting.has_room(columns, index, space) {
       flexing.total(result) > space.room
     }
   } by {
@@ -67,8 +66,7 @@ pub fn final_widths(columns: [ColumnState], space: Space) -> List<Width?> {
     }
   }
 
-  Space { viewport, room, fitting_room, .. } = space
-  widths = flexing.flex(columns, fitting.fit(columns, room, fitting_room), viewport, room)
+  widths = flexing.flex(columns, fitting.fit(columns, space), space)
 
   // These give the claims on the total, and on having room for every column.
   proof flexing.flexing_stays_within_room(columns, widths, space)

@@ -18,6 +18,7 @@ import ./layout
 import ./options
 import ./pinning
 import ./placing
+import ./space { is_within }
 
 pub type Width = column.Width
 pub type Side = column.Side
@@ -195,26 +196,22 @@ pub fn Grid.set_pin(edit self, id: Str, side: Side?) fails UnknownColumn {
 // layout. A viewport below 0 counts as 0, and one above the largest width as that width.
 pub fn Grid.layout(self, viewport: Int) -> Layout {
   spec window = window_for(viewport)
-  spec left = window - button.width_taken(@columns, @options, window)
-  spec room = left + @options.scroll_allowance
-  spec full_room = window + @options.scroll_allowance
+  spec space = button.space_in(@columns, @options, window)
   spec least_scrolling = max(@options.min_scrolling_width, 1)
-  spec fitting_room = button.fitting_room_in(@columns, @options, window)
 
   // The button has its room just while a column is in the detail row.
   claim result.button_width
     == if result.detail.is_empty() { 0 } else { min(@options.button_width, window) }
-  claim result.viewport == left and left == window - result.button_width
+  claim result.viewport == space.viewport and space.viewport == window - result.button_width
 
   // It never hides a column when all would have stayed without it.
-  claim result.detail.is_empty()
-    == every index in 0..@columns.size { @shows_without_button(index, window) }
+  claim result.detail.is_empty() != button.is_needed(@columns, @options, window)
 
   // Nothing is drawn over it, wherever the table is scrolled to.
   claim every scroll: Int {
     if result.view(scroll) returns view {
-      view.columns.all(seen => seen.frame.end <= left)
-        and every row in view.header_rows { row.all(seen => seen.frame.end <= left) }
+      view.columns.all(seen => seen.frame.end <= space.viewport)
+        and every row in view.header_rows { row.all(seen => seen.frame.end <= space.viewport) }
     }
   }
 
@@ -225,17 +222,10 @@ pub fn Grid.layout(self, viewport: Int) -> Layout {
       == 1
   }
 
+  // A column stays just if the button leaves it room, or it's kept.
   claim every index in 0..@columns.size {
     result.table.any(placed => placed.index == index) == @shows(index, window)
       and result.detail.any(hidden => hidden.index == index) != @shows(index, window)
-  }
-
-  // A column stays just if the button leaves it room, or it's kept.
-  claim every index in 0..@columns.size {
-    result.table.any(placed => placed.index == index)
-      == (fitting.stays(@columns, index, room) or button.is_kept(@columns, index, full_room))
-  } by {
-    button.stays_by_room_or_is_kept(@columns, @options, window, index)
   }
 
   // No column is hidden in favor of a less important one. Of equals, the last declared leaves
@@ -259,14 +249,13 @@ pub fn Grid.layout(self, viewport: Int) -> Layout {
       and placed.id == @columns[placed.index].declared.id
       and @columns[placed.index].allows(placed.width)
       and if @columns[placed.index].is_flexible() {
-        flexing.flexes_as_needed(@columns[placed.index], placed.width, result.width, left, room)
+        flexing.flexes_as_needed(@columns[placed.index], placed.width, result.width, space)
       } else {
-        placed.width == fitting.width_in(@columns, placed.index, room, fitting_room)
+        placed.width == fitting.width_in(@columns, placed.index, space)
       }
   }
 
   // These let a proof compare two layouts.
-  spec space = button.space_in(@columns, @options, window)
   spec widths = arranging.final_widths(@columns, space)
   claim flexing.are_final(@columns, widths, space)
   claim every placed in result.table { placed.width == flexing.width_or_zero(widths, placed.index) }
@@ -281,7 +270,9 @@ pub fn Grid.layout(self, viewport: Int) -> Layout {
   // No room is left empty that a flexible column could fill.
   claim every placed in result.table {
     state = @columns[placed.index]
-    if state.is_flexible() and placed.width < state.declared.max_width { result.width >= left }
+    if state.is_flexible() and placed.width < state.declared.max_width {
+      result.width >= space.viewport
+    }
   }
 
   // No column is stretched in a table that scrolls.
@@ -290,7 +281,7 @@ pub fn Grid.layout(self, viewport: Int) -> Layout {
   }
 
   // Nothing is hidden or squeezed while there's room for it all, and the table is never emptied.
-  claim if @columns.sum(state => state.wanted_width()) <= full_room {
+  claim if @columns.sum(state => state.wanted_width()) <= window + @options.scroll_allowance {
     every index in 0..@columns.size { result.table.any(placed => placed.index == index) }
       and every placed in result.table {
         state = @columns[placed.index]
@@ -301,7 +292,7 @@ pub fn Grid.layout(self, viewport: Int) -> Layout {
 
   // The table only scrolls past its allowance if its least important column can't give way: it's
   // always shown, or its width was set by hand, or it's at its minimum and is alone or only kept.
-  claim if result.width > room {
+  claim if result.width > space.room {
     every last in result.table {
       if not result.table.any(other => is_ahead(@columns, last.index, other.index)) {
         state = @columns[last.index]
@@ -309,7 +300,7 @@ pub fn Grid.layout(self, viewport: Int) -> Layout {
           or state.manual_width is not none
           or result.width == state.declared.min_width
           or (last.width == state.declared.min_width
-            and not fitting.stays(@columns, last.index, room))
+            and not fitting.has_room(@columns, last.index, space))
       }
     }
   }
@@ -318,12 +309,12 @@ pub fn Grid.layout(self, viewport: Int) -> Layout {
   // past its allowance. It's by less than the button's width, plus what the least important column
   // was widened by hand.
   claim every placed in result.table {
-    if not fitting.stays(@columns, placed.index, room) {
+    if not fitting.has_room(@columns, placed.index, space) {
       state = @columns[placed.index]
       placed.width == (state.manual_width else state.declared.min_width)
-        and result.width > room
+        and result.width > space.room
         and if not result.table.any(other => is_ahead(@columns, placed.index, other.index)) {
-          result.width - room < result.button_width + placed.width - state.declared.min_width
+          result.width - space.room < result.button_width + placed.width - state.declared.min_width
         }
     }
   }
@@ -341,24 +332,25 @@ pub fn Grid.layout(self, viewport: Int) -> Layout {
   }
 
   // A pin is only refused for lack of room.
-  claim pinning.has_no_room_for_more(result.table, @columns, left - least_scrolling)
+  claim pinning.has_no_room_for_more(result.table, @columns, space.viewport - least_scrolling)
 
   claim result.width == result.table.sum(placed => placed.width)
 
   // The pinned columns leave the scrolling part its minimum, or else the whole viewport.
   spec pinned = result.table.sum(placed => if placed.pin is none { 0 } else { placed.width })
-  claim left - pinned >= min(least_scrolling, left)
-  claim result.scrolling_width() == left - pinned
+  claim space.viewport - pinned >= min(least_scrolling, space.viewport)
+  claim result.scrolling_width() == space.viewport - pinned
 
   // Less than the minimum is between them only if the whole table fits, so nothing has to scroll.
-  claim result.width - pinned >= min(least_scrolling, left) or result.width <= left
+  claim result.width - pinned >= min(least_scrolling, space.viewport)
+    or result.width <= space.viewport
 
   // They leave it on screen too, wherever the table is scrolled to. The scrolling columns are drawn
   // over at least that much of it, unless they're narrower than that all together.
   claim every scroll: Int {
     if result.view(scroll) returns view {
-      minimum = min(least_scrolling, left)
-      left - layout.drawn_width(view.columns, pinned: true) >= minimum
+      minimum = min(least_scrolling, space.viewport)
+      space.viewport - layout.drawn_width(view.columns, pinned: true) >= minimum
         and layout.drawn_width(view.columns, pinned: false) >= min(minimum, result.width - pinned)
     }
   }
@@ -368,31 +360,29 @@ pub fn Grid.layout(self, viewport: Int) -> Layout {
       if is_ahead(@columns, a, b) and @shows(b, window) { @shows(a, window) }
     }
   } by {
-    fitting.those_behind_have_more_ahead(@columns, a, b)
+    fitting.more_important_columns_stay(@columns, a, b, space)
   }
 
   prove every last in 0..@columns.size {
-    if fitting.is_last_to_stay(@columns, last, fitting_room) {
-      total = fitting.total_width(@columns, room, fitting_room)
-      most = fitting.reserved_ahead(@columns, last)
-        + fitting.width_in(@columns, last, room, fitting_room)
-      if fitting.stays(@columns, last, room) {
+    if fitting.is_last_to_stay(@columns, last, space) {
+      total = fitting.total_width(@columns, space)
+      most = fitting.reserved_ahead(@columns, last) + fitting.width_in(@columns, last, space)
+      if fitting.has_room(@columns, last, space) {
         total == most
-          and (fitting_room == room
-            or @columns[last].declared.always_shown
-            or fitting_room == @columns[last].declared.min_width)
       } else {
         total <= most
-          and fitting.reserved_ahead(@columns, last) + @columns[last].declared.min_width < full_room
+          and fitting.reserved_ahead(@columns, last) + @columns[last].declared.min_width
+            < window + @options.scroll_allowance
       }
     }
   } by {
-    fitting.table_ends_with_the_last_to_stay(@columns, last, room, fitting_room)
-    button.only_keeping_stretches_the_room(@columns, @options, window, last)
+    fitting.table_ends_with_the_last_to_stay(@columns, last, space)
+    button.a_kept_column_lacks_less_than_it_takes(@columns, @options, window, last)
   }
 
-  proof fitting.some_column_stays(@columns, fitting_room)
-  proof fitting.all_stay_given_room(@columns, full_room)
+  proof button.all_stay_unless_it_is_needed(@columns, @options, window)
+  proof fitting.some_column_stays(@columns, space)
+  proof fitting.all_stay_given_room(@columns, button.without_button(@options, window))
 
   arranging.arrange(
     @columns,
@@ -443,10 +433,6 @@ internal spec fn Grid.ranks_higher(self, raised: Int, before: Grid) -> Bool {
     }
 }
 
-spec fn Grid.shows(self, index: Int, viewport: Width) -> Bool {
-  fitting.stays(@columns, index, button.fitting_room_in(@columns, @options, viewport))
-}
-
-spec fn Grid.shows_without_button(self, index: Int, viewport: Width) -> Bool {
-  fitting.stays(@columns, index, viewport + @options.scroll_allowance)
+spec fn Grid.shows(self, index: Int, window: Width) -> Bool {
+  fitting.stays(@columns, index, button.space_in(@columns, @options, window))
 }

@@ -11,7 +11,7 @@ import ./column {
   widest,
 }
 import ./fitting
-import ./space { Space }
+import ./space { Space, is_within }
 
 // A column with a share of 1 gains a pixel in this many levels. Two values of gain / share that
 // differ at all are then at least a level apart, so only exact equals gain at the same level.
@@ -27,15 +27,9 @@ type Level = Int where bottom_level <= it <= top_level + 1
 data Leeway { least: Width, start: Width, most: Width, share: Int }
   where least <= start <= most and 1 <= share <= largest_share
 
-// Takes the widths from `fitting.fit`, and returns the final ones. `room` is the viewport plus the
-// scroll allowance.
-pub fn flex(
-  columns: [ColumnState],
-  take fitted: List<Width?>,
-  viewport: Width,
-  room: Int,
-) -> List<Width?> {
-  proved require columns.size <= most_columns, fitted.size == columns.size, viewport <= room
+// Takes the widths from `fitting.fit`, and returns the final ones.
+pub fn flex(columns: [ColumnState], take fitted: List<Width?>, space: Space) -> List<Width?> {
+  proved require columns.size <= most_columns, fitted.size == columns.size
 
   claim result.size == columns.size
   claim every index, state in columns {
@@ -45,7 +39,7 @@ pub fn flex(
 
   claim every index, state in columns {
     if state.is_flexible() and result[index] is some(width) {
-      flexes_as_needed(state, width, total(result), viewport, room)
+      flexes_as_needed(state, width, total(result), space)
     }
   }
 
@@ -60,7 +54,7 @@ pub fn flex(
   if not columns.any(state => state.is_flexible()) { return fitted }
 
   leeways = List.filled_by(columns.size, index => leeway_of(columns[index], fitted[index]))
-  target = total_at(leeways, 0).clamp(viewport, room)
+  target = total_at(leeways, 0).clamp(space.viewport, space.room)
   order = by_importance(columns)
   widths = share_out(leeways, order, target)
   flexed = List.filled_by(columns.size, index => fitted[index].map(_ => widths[index]))
@@ -208,12 +202,12 @@ pub spec fn are_final(columns: [ColumnState], widths: [Width?], space: Space) ->
   opaque
   widths.size == columns.size
     and every index, state in columns {
-      (widths[index] is not none) == fitting.stays(columns, index, space.fitting_room)
+      (widths[index] is not none) == fitting.stays(columns, index, space)
         and if widths[index] is some(width) {
           if state.is_flexible() {
-            flexes_as_needed(state, width, total(widths), space.viewport, space.room)
+            flexes_as_needed(state, width, total(widths), space)
           } else {
-            width == fitting.width_in(columns, index, space.room, space.fitting_room)
+            width == fitting.width_in(columns, index, space)
           }
         }
     }
@@ -231,16 +225,15 @@ pub spec fn flexes_as_needed(
   state: ColumnState,
   width: Int,
   table_width: Int,
-  viewport: Int,
-  room: Int,
+  space: Space,
 ) -> Bool {
   natural = state.wanted_width()
   least = if state.declared.always_shown { natural } else { state.declared.min_width }
   least <= width <= state.declared.max_width
-    and (table_width >= viewport or width == state.declared.max_width)
-    and (table_width <= viewport or width <= natural)
-    and (table_width >= room or width >= natural)
-    and (table_width <= room or width == least)
+    and (table_width >= space.viewport or width == state.declared.max_width)
+    and (table_width <= space.viewport or width <= natural)
+    and (table_width >= space.room or width >= natural)
+    and (table_width <= space.room or width == least)
 }
 
 // If both columns are flexible, the last pixel that `a` has isn't one that `b` was due first.

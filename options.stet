@@ -8,6 +8,6 @@ pub data Options {
   // How much of the viewport the pinned columns have to leave for the rest. 0 counts as 1, or
   // there'd be nowhere to scroll them into sight.
   min_scrolling_width: Width = 120,
-  // The room for the button that opens the detail row, while any column is in there.
+  // What the button that opens the detail row takes of the window, while any column is in there.
   button_width: Width = 0,
 }

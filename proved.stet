@@ -3,13 +3,13 @@
 import ./datagrid { Grid }
 
 // A window's size and a scroll position are measured, so they may be any numbers.
-pub fn any_window_can_be_drawn(grid: Grid, viewport: Int, scroll: Int) -> Bool {
+pub fn any_window_can_be_drawn(grid: Grid, window: Int, scroll: Int) -> Bool {
   claim never panics
   claim result
 
-  layout = grid.layout(viewport)
+  layout = grid.layout(window)
   _ = layout.view(scroll)
-  layout.viewport + layout.button_width == viewport.clamp(0, 0xffff_ffff)
+  layout.viewport + layout.button_width == window.clamp(0, 0xffff_ffff)
 }
 
 pub proof fn narrowing_never_brings_a_column_back(grid: Grid, wide: Int, narrow: Int) {
@@ -51,23 +51,23 @@ pub proof fn raising_a_priority_never_hides_a_column(
   low: Grid,
   high: Grid,
   raised: Int,
-  viewport: Int,
+  window: Int,
 ) {
   require high.ranks_higher(raised, before: low)
 
-  claim if low.layout(viewport) returns before {
-    if high.layout(viewport) returns after {
+  claim if low.layout(window) returns before {
+    if high.layout(window) returns after {
       if before.table.any(placed => placed.index == raised) {
         after.table.any(placed => placed.index == raised)
       }
     }
   }
 
-  datagrid.a_raised_column_stays(low, high, raised, viewport)
+  datagrid.a_raised_column_stays(low, high, raised, window)
 }
 
-pub proof fn every_pixel_can_be_scrolled_to(grid: Grid, viewport: Int, position: Int, pixel: Int) {
-  claim if grid.layout(viewport) returns layout {
+pub proof fn every_pixel_can_be_scrolled_to(grid: Grid, window: Int, position: Int, pixel: Int) {
+  claim if grid.layout(window) returns layout {
     if layout.viewport > 0 and layout.table.get(position) is some(placed) {
       if 0 <= pixel < placed.width {
         // This asks for the pixel to be the first one after the left pins.

@@ -70,10 +70,10 @@ fn draw_button(edit line: Text, text: Str, layout: Layout) {
   line.add(text.pad_end(layout.button_width).first_bytes(layout.button_width))
 }
 
-fn draw(caption: Str, grid: Grid, viewport: Int, scroll: Int = 0) {
-  layout = grid.layout(viewport)
+fn draw(caption: Str, grid: Grid, window: Int, scroll: Int = 0) {
+  layout = grid.layout(window)
   view = layout.view(scroll)
-  Console.print("{caption}, {viewport} wide")
+  Console.print("{caption}, {window} wide")
   for row in view.header_rows {
     var line = ""
     for seen in row { draw_label(edit line, seen.span.label, seen.frame) }

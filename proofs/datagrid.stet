@@ -7,7 +7,7 @@ internal proof fn a_wider_window_leaves_no_less(grid: Grid, narrow: Int, wide: I
 
   spec less = button.space_in(grid.columns, grid.options, window_for(narrow))
   spec more = button.space_in(grid.columns, grid.options, window_for(wide))
-  claim flexing.is_within(less, more)
+  claim is_within(less, more)
   claim every index in 0..grid.columns.size {
     if grid.shows(index, window_for(narrow)) { grid.shows(index, window_for(wide)) }
   }
@@ -77,10 +77,10 @@ internal proof fn the_same_columns_are_no_narrower(grid: Grid, narrow: Int, wide
   }
 }
 
-internal proof fn a_raised_column_stays(low: Grid, high: Grid, raised: Int, viewport: Int) {
+internal proof fn a_raised_column_stays(low: Grid, high: Grid, raised: Int, width: Int) {
   require high.ranks_higher(raised, before: low)
 
-  spec window = window_for(viewport)
+  spec window = window_for(width)
   claim if low.shows(raised, window) { high.shows(raised, window) }
 
   if 0 <= raised < low.columns.size {
@@ -88,7 +88,7 @@ internal proof fn a_raised_column_stays(low: Grid, high: Grid, raised: Int, view
       low.columns,
       high.columns,
       low.options,
-      window_for(viewport),
+      window_for(width),
       raised,
     )
   }

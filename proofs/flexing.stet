@@ -83,8 +83,7 @@ proof fn fair_leeways_take_turns(
 pub proof fn flexing_stays_within_room(columns: [ColumnState], widths: [Width?], space: Space) {
   require are_final(columns, widths, space)
 
-  claim total(widths) <= space.room
-    or total(widths) == fitting.total_width(columns, space.room, space.fitting_room)
+  claim total(widths) <= space.room or total(widths) == fitting.total_width(columns, space)
 }
 
 // Flexing doesn't make room for a column that's only kept.
@@ -95,20 +94,19 @@ pub proof fn a_kept_column_overflows(
   kept: Int,
 ) {
   require are_final(columns, widths, space)
-  require fitting.stays(columns, kept, space.fitting_room),
-    not fitting.stays(columns, kept, space.room)
+  require fitting.stays(columns, kept, space), not fitting.has_room(columns, kept, space)
 
   claim total(widths) > space.room
 
-  fitting.no_room_means_overflow(columns, kept, space.room, space.fitting_room)
+  fitting.no_room_means_overflow(columns, kept, space)
 }
 
 pub proof fn none_gives_way_given_room(columns: [ColumnState], widths: [Width?], space: Space) {
   require are_final(columns, widths, space)
 
-  spec has_room = columns.sum(state => state.wanted_width()) <= space.room
+  spec all_fit = columns.sum(state => state.wanted_width()) <= space.room
   claim every index, state in columns {
-    if has_room and state.is_flexible() and widths.get(index) is some(some(width)) {
+    if all_fit and state.is_flexible() and widths.get(index) is some(some(width)) {
       width >= state.wanted_width()
     }
   } by {
@@ -132,13 +130,7 @@ spec fn wanted(columns: [ColumnState], index: Int) -> Int {
   if columns.get(index) is some(state) { state.wanted_width() } else { 0 }
 }
 
-pub spec fn is_within(narrow: Space, wide: Space) -> Bool {
-  narrow.viewport <= wide.viewport
-    and narrow.room <= wide.room
-    and narrow.fitting_room <= wide.fitting_room
-}
-
-// If the same columns stay at two viewports, none is narrower at the wider one.
+// If the same columns stay in two windows, none is narrower in the wider one.
 pub proof fn widening_takes_nothing_away(
   columns: [ColumnState],
   before: [Width?],
@@ -149,8 +141,7 @@ pub proof fn widening_takes_nothing_away(
   require is_within(narrow, wide)
   require are_final(columns, before, narrow), are_final(columns, after, wide)
   require every index in 0..columns.size {
-    fitting.stays(columns, index, narrow.fitting_room)
-      == fitting.stays(columns, index, wide.fitting_room)
+    fitting.stays(columns, index, narrow) == fitting.stays(columns, index, wide)
   }
 
   claim every index in 0..columns.size {
@@ -176,14 +167,13 @@ proof fn column_is_no_narrower(
   claim width_or_zero(after, index) >= width_or_zero(before, index)
 
   if width_or_zero(after, index) < width_or_zero(before, index) {
-    Space { room, fitting_room, .. } = narrow
     prove columns[index].is_flexible() and total(before) <= narrow.room
 
     // It hadn't given way entirely, so no column was squeezed.
     fitting.sum_is_less(
       columns.size,
       index,
-      other => fitting.shown_width(columns, other, room, fitting_room),
+      other => fitting.shown_width(columns, other, narrow),
       other => width_or_zero(before, other),
     )
     prove every other in 0..columns.size {
@@ -191,7 +181,7 @@ proof fn column_is_no_narrower(
         width_or_zero(after, other) <= width_or_zero(before, other)
       }
     } by {
-      fitting.only_a_full_table_is_squeezed(columns, other, room, fitting_room)
+      fitting.only_a_full_table_is_squeezed(columns, other, narrow)
     }
 
     // No flexible one took its pixel, since only one of the two can be due it first.

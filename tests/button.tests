@@ -28,7 +28,7 @@ test "when no more room can be made, the table scrolls beside the button" {
   }
 }
 
-test "the button takes the whole of a viewport that's too narrow for it" {
+test "the button takes the whole of a window that's too narrow for it" {
   window = each(0, 30, 44)
   layout = Grid([flexible_a, flexible_b, wide_c], with_button).layout(window)
   expect widths(layout) == "a:80" and hidden(layout) == "b c"
@@ -82,7 +82,7 @@ test "a table that scrolls with nothing hidden has no button" {
   expect summary(Grid([], with_button).layout(50)) == ", viewport 50"
 }
 
-test "the button may be as wide as the largest viewport" {
+test "the button may be as wide as the largest window" {
   widest = 4_294_967_295
   huge = Column { id: "huge", priority: 9, min_width: widest }
   layout = Grid([huge, wide_c], Options { button_width: widest }).layout(widest)

@@ -12,20 +12,20 @@ fn ranked(options: Options = Options {}) -> Grid {
   )
 }
 
-fn at_viewport(viewport: Int) -> (Text, Text) {
-  layout = ranked().layout(viewport)
+fn in_window(window: Int) -> (Text, Text) {
+  layout = ranked().layout(window)
   (widths(layout), hidden(layout))
 }
 
 // The least important column shrinks to its minimum and then leaves, but the last one stays.
-expect at_viewport(300) == ("mid:100 low:100 top:100", "")
-expect at_viewport(299) == ("mid:100 low:99 top:100", "")
-expect at_viewport(240) == ("mid:100 low:40 top:100", "")
-expect at_viewport(239) == ("mid:100 top:100", "low")
-expect at_viewport(140) == ("mid:40 top:100", "low")
-expect at_viewport(139) == ("top:100", "mid low")
-expect at_viewport(70) == ("top:70", "mid low")
-expect at_viewport(0) == ("top:40", "mid low")
+expect in_window(300) == ("mid:100 low:100 top:100", "")
+expect in_window(299) == ("mid:100 low:99 top:100", "")
+expect in_window(240) == ("mid:100 low:40 top:100", "")
+expect in_window(239) == ("mid:100 top:100", "low")
+expect in_window(140) == ("mid:40 top:100", "low")
+expect in_window(139) == ("top:100", "mid low")
+expect in_window(70) == ("top:70", "mid low")
+expect in_window(0) == ("top:40", "mid low")
 
 test "of equal priorities, the last declared leaves first" {
   expect hidden(Grid([plain("a"), plain("b"), plain("c")]).layout(200)) == "c"

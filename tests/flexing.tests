@@ -1,19 +1,19 @@
 import datagrid { Column, Frame, Grid, Options }
 import ./helpers { flexible_a, flexible_b, hidden, wide_c, widths }
 
-fn at_viewport(viewport: Int) -> (Text, Text) {
-  layout = Grid([flexible_a, flexible_b, wide_c]).layout(viewport)
+fn in_window(window: Int) -> (Text, Text) {
+  layout = Grid([flexible_a, flexible_b, wide_c]).layout(window)
   (widths(layout), hidden(layout))
 }
 
 // Each spare pixel goes to the column that has gained least for its share.
-expect at_viewport(450) == ("a:200 b:150 c:100", "")
-expect at_viewport(451) == ("a:201 b:150 c:100", "")
-expect at_viewport(452) == ("a:201 b:151 c:100", "")
-expect at_viewport(453) == ("a:202 b:151 c:100", "")
-expect at_viewport(454) == ("a:203 b:151 c:100", "")
-expect at_viewport(750) == ("a:400 b:250 c:100", "")
-expect at_viewport(4_294_967_295) == ("a:2863311430 b:1431655765 c:100", "")
+expect in_window(450) == ("a:200 b:150 c:100", "")
+expect in_window(451) == ("a:201 b:150 c:100", "")
+expect in_window(452) == ("a:201 b:151 c:100", "")
+expect in_window(453) == ("a:202 b:151 c:100", "")
+expect in_window(454) == ("a:203 b:151 c:100", "")
+expect in_window(750) == ("a:400 b:250 c:100", "")
+expect in_window(4_294_967_295) == ("a:2863311430 b:1431655765 c:100", "")
 
 test "the others fill what a column at its maximum can't, and a right pin reaches the edge" {
   layout = Grid([
@@ -84,17 +84,17 @@ test "a column isn't flexible while it has a width set by hand" {
 }
 
 // The widest flexible column gives way first, and of equals, the least important.
-expect at_viewport(420) == ("a:170 b:150 c:100", "")
-expect at_viewport(399) == ("a:150 b:149 c:100", "")
-expect at_viewport(300) == ("a:100 b:100 c:100", "")
-expect at_viewport(250) == ("a:80 b:70 c:100", "")
+expect in_window(420) == ("a:170 b:150 c:100", "")
+expect in_window(399) == ("a:150 b:149 c:100", "")
+expect in_window(300) == ("a:100 b:100 c:100", "")
+expect in_window(250) == ("a:80 b:70 c:100", "")
 
 // Only when they're at their minimums is another column squeezed or hidden.
-expect at_viewport(200) == ("a:80 b:60 c:60", "")
-expect at_viewport(190) == ("a:80 b:60 c:50", "")
-expect at_viewport(189) == ("a:95 b:94", "c")
-expect at_viewport(139) == ("a:139", "b c")
-expect at_viewport(50) == ("a:80", "b c")
+expect in_window(200) == ("a:80 b:60 c:60", "")
+expect in_window(190) == ("a:80 b:60 c:50", "")
+expect in_window(189) == ("a:95 b:94", "c")
+expect in_window(139) == ("a:139", "b c")
+expect in_window(50) == ("a:80", "b c")
 expect Grid([flexible_a, flexible_b, wide_c]).layout(50).max_scroll() == 30
 
 test "columns only give way once the scroll allowance is used up" {
@@ -126,10 +126,8 @@ test "columns give way from the greatest width to the least" {
 
 test "16,384 columns share a small window or the largest, and the first get the odd pixels" {
   grid = Grid(List.filled_by(16_384, index => Column { ..flexible_a, id: "c{index}" }))
-  (viewport, width) = each((16_384 * 100 + 7, 100), (4_294_967_295, 262_143))
-  layout = grid.layout(viewport)
-  expect layout.width == viewport and layout.detail.is_empty()
-  for index, placed in layout.table {
-    expect placed.width == width + Int(index < viewport % 16_384)
-  }
+  (window, width) = each((16_384 * 100 + 7, 100), (4_294_967_295, 262_143))
+  layout = grid.layout(window)
+  expect layout.width == window and layout.detail.is_empty()
+  for index, placed in layout.table { expect placed.width == width + Int(index < window % 16_384) }
 }

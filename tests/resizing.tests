@@ -3,7 +3,7 @@ import ./helpers { a, b, widths, with_button }
 
 fn one_column() -> Grid { Grid([Column { id: "a", min_width: 50, max_width: 300 }]) }
 
-test "a width set by hand outlasts new samples and any viewport, until it's reset" {
+test "a width set by hand outlasts new samples and any window, until it's reset" {
   var grid = one_column()
   grid.resize("a", 222)
   grid.set_samples("a", [120])

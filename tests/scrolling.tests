@@ -2,7 +2,7 @@ import datagrid { Column, Frame, Grid, Layout }
 import ./helpers { fixed }
 
 // The table is 600 wide, with 100 pinned on each side.
-fn wide_table(viewport: Int) -> Layout {
+fn wide_table(window: Int) -> Layout {
   Grid([
     fixed("a", :left),
     Column { ..fixed("m"), groups: ["G"] },
@@ -10,12 +10,12 @@ fn wide_table(viewport: Int) -> Layout {
     fixed("o"),
     Column { ..fixed("p"), groups: ["H"] },
     fixed("z", :right),
-  ]).layout(viewport)
+  ]).layout(window)
 }
 
 // Lists the columns in sight, each with its x.
-fn seen(viewport: Int, scroll: Int) -> Text {
-  wide_table(viewport).view(scroll).columns.map(each => "{each.column.id}@{each.frame.x}").join(" ")
+fn seen(window: Int, scroll: Int) -> Text {
+  wide_table(window).view(scroll).columns.map(each => "{each.column.id}@{each.frame.x}").join(" ")
 }
 
 // A column that's wholly under a pinned one is out of sight.
