@@ -9,17 +9,24 @@ import ./layout { Layout }
 import ./options { Options }
 import ./pinning
 import ./placing
+import ./promises
 import ./space { Space }
 
 pub fn arrange(columns: [ColumnState], options: Options, space: Space) -> Layout {
   proved require columns.size <= most_columns
 
-  claim every index in 0..columns.size {
-    result.table.count(each => each.index == index)
-        + result.detail.count(each => each.index == index)
-      == 1
-  }
+  // Grid.layout makes the same promises. They're much quicker to prove here, beside the steps.
+  claim promises.has_each_column_once(result, columns)
+  claim promises.has_only_declared_columns(result, columns)
+  claim promises.pins_leave_the_minimum(result, options)
+  claim promises.pins_as_asked(result, columns, options)
+  claim promises.is_in_order(result, columns)
+  claim headers.are_headers_of(result.header_rows, result.table, columns)
 
+  // Its other promises follow from these.
+  claim result.viewport == space.viewport and result.button_width == space.button_width
+  claim result.width == result.table.sum(each => each.width)
+  claim result.left_width + result.right_width == pinning.pinned_total(result.table)
   claim every index in 0..columns.size {
     stays = fitting.stays(columns, index, space)
     result.table.any(each => each.index == index) == stays

@@ -16,8 +16,8 @@ import ./flexing
 import ./headers
 import ./layout
 import ./options
-import ./pinning
 import ./placing
+import ./promises
 import ./space { is_within }
 
 pub type Width = column.Width
@@ -191,204 +191,90 @@ pub fn Grid.set_pin(edit self, id: Str, side: Side?) fails UnknownColumn {
   @columns[index].declared.pin = side
 }
 
-// Lays the columns out in a viewport of the given width, less the button's if any is in the detail
-// row. Nothing is remembered between calls, so a window that returns to a width returns to the same
-// layout. A viewport below 0 counts as 0, and one above the largest width as that width.
+// Lays the columns out in a window. `viewport` is the window's whole width, and the layout's own
+// `viewport` is what the button leaves of that. A width below 0 counts as 0, and one above the
+// largest as the largest. Nothing is remembered between calls, so a window that returns to a width
+// returns to the same layout.
+//
+// promises.stet spells out the claims. Those that compare two layouts are in proved.stet, such as
+// SPEC.md's that narrowing never brings a column back. The rest of SPEC.md's come first here.
 pub fn Grid.layout(self, viewport: Int) -> Layout {
   spec window = window_for(viewport)
   spec space = button.space_in(@columns, @options, window)
-  spec least_scrolling = max(@options.min_scrolling_width, 1)
 
-  // The button has its room just while a column is in the detail row.
-  claim result.button_width
-    == if result.detail.is_empty() { 0 } else { min(@options.button_width, window) }
-  claim result.viewport == space.viewport and space.viewport == window - result.button_width
+  // Every column is in either the table or the detail row, never both, and nothing else is.
+  claim promises.has_each_column_once(result, @columns)
+  claim promises.has_only_declared_columns(result, @columns)
+
+  // A width set by hand survives in any window, and every column is within its limits.
+  claim promises.respects_limits_and_manual_widths(result, @columns)
+
+  // Pinned columns leave the scrolling part its minimum, or else the whole viewport. They leave it
+  // on screen too, wherever the table is scrolled to.
+  claim promises.pins_leave_the_minimum(result, @options)
+  claim every scroll: Int {
+    if result.view(scroll) returns view { promises.pins_leave_it_on_screen(view, result, @options) }
+  }
+
+  // The button has its width just while a column is hidden, and the viewport is the rest.
+  claim promises.button_has_its_width(result, @options, window)
+    and result.viewport == space.viewport
 
   // It never hides a column when all would have stayed without it.
   claim result.detail.is_empty() != button.is_needed(@columns, @options, window)
 
   // Nothing is drawn over it, wherever the table is scrolled to.
   claim every scroll: Int {
-    if result.view(scroll) returns view {
-      view.columns.all(seen => seen.frame.end <= space.viewport)
-        and every row in view.header_rows { row.all(seen => seen.frame.end <= space.viewport) }
-    }
+    if result.view(scroll) returns view { promises.keeps_off_the_button(view, result) }
   }
 
-  // Every column is in exactly one place.
-  claim every index in 0..@columns.size {
-    result.table.count(placed => placed.index == index)
-        + result.detail.count(hidden => hidden.index == index)
-      == 1
-  }
-
-  // A column stays just if the button leaves it room, or it's kept.
-  claim every index in 0..@columns.size {
-    result.table.any(placed => placed.index == index) == @shows(index, window)
-      and result.detail.any(hidden => hidden.index == index) != @shows(index, window)
-  }
-
-  // No column is hidden in favor of a less important one. Of equals, the last declared leaves
-  // first.
-  claim every hidden in result.detail {
-    declared = @columns[hidden.index].declared
-    not declared.always_shown and every placed in result.table {
-      other = @columns[placed.index].declared
-      other.always_shown
-        or other.priority > declared.priority
-        or (other.priority == declared.priority and placed.index < hidden.index)
-    }
-  }
-
-  claim every hidden in result.detail {
-    hidden.index < @columns.size and hidden.id == @columns[hidden.index].declared.id
-  }
-
-  claim every placed in result.table {
-    placed.index < @columns.size
-      and placed.id == @columns[placed.index].declared.id
-      and @columns[placed.index].allows(placed.width)
-      and if @columns[placed.index].is_flexible() {
-        flexing.flexes_as_needed(@columns[placed.index], placed.width, result.width, space)
-      } else {
-        placed.width == fitting.width_in(@columns, placed.index, space)
-      }
-  }
-
-  // These let a proof compare two layouts.
-  spec widths = arranging.final_widths(@columns, space)
-  claim flexing.are_final(@columns, widths, space)
-  claim every placed in result.table { placed.width == flexing.width_or_zero(widths, placed.index) }
-
-  // Every pixel that flexible columns gain or give up is in the rules' order.
-  claim every a in result.table {
-    every b in result.table {
-      flexing.take_turns(@columns, a.index, a.width, b.index, b.width)
-    }
-  }
-
-  // No room is left empty that a flexible column could fill.
-  claim every placed in result.table {
-    state = @columns[placed.index]
-    if state.is_flexible() and placed.width < state.declared.max_width {
-      result.width >= space.viewport
-    }
-  }
-
-  // No column is stretched in a table that scrolls.
-  claim if result.max_scroll() > 0 {
-    every placed in result.table { placed.width <= @columns[placed.index].wanted_width() }
-  }
-
-  // Nothing is hidden or squeezed while there's room for it all, and the table is never emptied.
-  claim if @columns.sum(state => state.wanted_width()) <= window + @options.scroll_allowance {
-    every index in 0..@columns.size { result.table.any(placed => placed.index == index) }
-      and every placed in result.table {
-        state = @columns[placed.index]
-        placed.width == state.wanted_width()
-          or (state.is_flexible() and placed.width > state.wanted_width())
-      }
-  }
-
-  // The table only scrolls past its allowance if its least important column can't give way: it's
-  // always shown, or its width was set by hand, or it's at its minimum and is alone or only kept.
-  claim if result.width > space.room {
-    every last in result.table {
-      if not result.table.any(other => is_ahead(@columns, last.index, other.index)) {
-        state = @columns[last.index]
-        state.declared.always_shown
-          or state.manual_width is not none
-          or result.width == state.declared.min_width
-          or (last.width == state.declared.min_width
-            and not fitting.has_room(@columns, last.index, space))
-      }
-    }
-  }
-
-  // A column that only stays because it's kept is as narrow as it may be, and the table scrolls
-  // past its allowance. It's by less than the button's width, plus what the least important column
-  // was widened by hand.
-  claim every placed in result.table {
-    if not fitting.has_room(@columns, placed.index, space) {
-      state = @columns[placed.index]
-      placed.width == (state.manual_width else state.declared.min_width)
-        and result.width > space.room
-        and if not result.table.any(other => is_ahead(@columns, placed.index, other.index)) {
-          result.width - space.room < result.button_width + placed.width - state.declared.min_width
-        }
-    }
-  }
-
+  // A column stays just if the button leaves it room, or it's kept. At least one does.
+  claim promises.shows_those_that_stay(result, @columns, space)
   claim result.table.is_empty() == @columns.is_empty()
 
-  claim placing.are_in_order(result.table, @columns)
-  claim every at in 1..result.detail.size { result.detail[at - 1].index < result.detail[at].index }
+  // No column is hidden in favor of a less important one.
+  claim promises.hides_the_least_important(result, @columns)
 
-  claim headers.are_headers_of(result.header_rows, result.table, @columns)
-
-  // A column is only ever pinned to the side that it asked for.
-  claim every placed in result.table {
-    placed.pin is none or placed.pin == @columns[placed.index].declared.pin
+  // Nothing is hidden or squeezed while there's room for it all without the button.
+  claim if @columns.sum(state => state.wanted_width()) <= window + @options.scroll_allowance {
+    promises.has_every_column_in_full(result, @columns)
   }
 
-  // A pin is only refused for lack of room.
-  claim pinning.has_no_room_for_more(result.table, @columns, space.viewport - least_scrolling)
-
+  // Each column is squeezed or flexed just as far as it has to be, and they add up to the table.
+  claim promises.widths_follow_the_rules(result, @columns, space)
   claim result.width == result.table.sum(placed => placed.width)
 
-  // The pinned columns leave the scrolling part its minimum, or else the whole viewport.
-  spec pinned = result.table.sum(placed => if placed.pin is none { 0 } else { placed.width })
-  claim space.viewport - pinned >= min(least_scrolling, space.viewport)
-  claim result.scrolling_width() == space.viewport - pinned
+  // Every pixel that flexible columns gain or give up is in the rules' order.
+  claim promises.flexible_columns_take_turns(result, @columns)
 
-  // Less than the minimum is between them only if the whole table fits, so nothing has to scroll.
-  claim result.width - pinned >= min(least_scrolling, space.viewport)
-    or result.width <= space.viewport
+  // No room is left empty that a flexible column could fill, and none fills a table that scrolls.
+  claim if result.width < result.viewport { promises.none_can_grow(result, @columns) }
+  claim if result.max_scroll() > 0 { promises.none_is_stretched(result, @columns) }
 
-  // They leave it on screen too, wherever the table is scrolled to. The scrolling columns are drawn
-  // over at least that much of it, unless they're narrower than that all together.
-  claim every scroll: Int {
-    if result.view(scroll) returns view {
-      minimum = min(least_scrolling, space.viewport)
-      space.viewport - layout.drawn_width(view.columns, pinned: true) >= minimum
-        and layout.drawn_width(view.columns, pinned: false) >= min(minimum, result.width - pinned)
-    }
-  }
+  // The table only scrolls past its allowance if its least important column can't be narrowed.
+  claim if result.width > space.room { promises.the_last_cannot_narrow(result, @columns, space) }
 
-  prove every a in 0..@columns.size {
-    every b in 0..@columns.size {
-      if is_ahead(@columns, a, b) and @shows(b, window) { @shows(a, window) }
-    }
-  } by {
-    fitting.more_important_columns_stay(@columns, a, b, space)
-  }
+  // A column that's only kept is as narrow as it may be, and the table scrolls a little for it.
+  claim promises.kept_columns_scroll_little(result, @columns, space)
 
-  prove every last in 0..@columns.size {
-    if fitting.is_last_to_stay(@columns, last, space) {
-      total = fitting.total_width(@columns, space)
-      most = fitting.reserved_ahead(@columns, last) + fitting.width_in(@columns, last, space)
-      if fitting.has_room(@columns, last, space) {
-        total == most
-      } else {
-        total <= most
-          and fitting.reserved_ahead(@columns, last) + @columns[last].declared.min_width
-            < window + @options.scroll_allowance
-      }
-    }
-  } by {
-    fitting.table_ends_with_the_last_to_stay(@columns, last, space)
-    button.a_kept_column_lacks_less_than_it_takes(@columns, @options, window, last)
-  }
+  // The columns for each side, the unpinned ones and the hidden ones are each in declared order.
+  claim promises.is_in_order(result, @columns)
+
+  // A column is only pinned to the side that it asked for, and only refused for lack of room.
+  claim promises.pins_as_asked(result, @columns, @options)
+
+  // Each run of neighbors in a group has one span, at every level.
+  claim headers.are_headers_of(result.header_rows, result.table, @columns)
 
   proof button.all_stay_unless_it_is_needed(@columns, @options, window)
+  proof button.kept_columns_lack_less_than_it_takes(@columns, @options, window)
   proof fitting.some_column_stays(@columns, space)
+  proof fitting.columns_leave_in_order(@columns, space)
   proof fitting.all_stay_given_room(@columns, button.without_button(@options, window))
+  proof fitting.table_ends_with_the_last_to_stay(@columns, space)
 
-  arranging.arrange(
-    @columns,
-    @options,
-    button.divide(@columns, @options, viewport.clamp(0, widest)),
-  )
+  divided = button.divide(@columns, @options, viewport.clamp(0, widest))
+  arranging.arrange(@columns, @options, divided)
 }
 
 fn Grid.index_of(self, id: Str) -> Size fails UnknownColumn {

@@ -76,20 +76,19 @@ pub proof fn less_ahead_hides_nothing(
 
 // The button is only there while some column is hidden, and that one's minimum counts toward
 // keeping the others. So a kept column lacks less room than the button takes.
-pub proof fn a_kept_column_lacks_less_than_it_takes(
+pub proof fn kept_columns_lack_less_than_it_takes(
   columns: [ColumnState],
   options: Options,
   window: Width,
-  kept: Int,
 ) {
-  require 0 <= kept < columns.size
-
   spec space = space_in(columns, options, window)
-  claim if fitting.stays(columns, kept, space) and not fitting.has_room(columns, kept, space) {
-    fitting.reserved_ahead(columns, kept) + columns[kept].declared.min_width
-      < space.room + space.button_width
+  claim every kept, state in columns {
+    if fitting.stays(columns, kept, space) and not fitting.has_room(columns, kept, space) {
+      fitting.reserved_ahead(columns, kept) + state.declared.min_width
+        < space.room + space.button_width
+    }
+  } by {
+    all_stay_unless_it_is_needed(columns, options, window)
+    fitting.keeping_leaves_room_for_the_hidden(columns, kept, space)
   }
-
-  all_stay_unless_it_is_needed(columns, options, window)
-  fitting.keeping_leaves_room_for_the_hidden(columns, kept, space_in(columns, options, window))
 }

@@ -40,6 +40,16 @@ internal proof fn hidden_columns_stay_hidden(grid: Grid, wide: Int, narrow: Int)
   }
 }
 
+// Two layouts can be compared by their final widths, which are listed in the same order.
+proof fn a_layout_has_the_final_widths(grid: Grid, width: Int) {
+  spec space = button.space_in(grid.columns, grid.options, window_for(width))
+  spec widths = arranging.final_widths(grid.columns, space)
+  claim flexing.are_final(grid.columns, widths, space)
+  claim if grid.layout(width) returns laid_out {
+    every placed in laid_out.table { placed.width == flexing.width_or_zero(widths, placed.index) }
+  }
+}
+
 internal proof fn the_same_columns_are_no_narrower(grid: Grid, narrow: Int, wide: Int) {
   require narrow <= wide
 
@@ -56,6 +66,8 @@ internal proof fn the_same_columns_are_no_narrower(grid: Grid, narrow: Int, wide
   }
 
   a_wider_window_leaves_no_less(grid, narrow, wide)
+  a_layout_has_the_final_widths(grid, narrow)
+  a_layout_has_the_final_widths(grid, wide)
   less = button.space_in(grid.columns, grid.options, window_for(narrow))
   more = button.space_in(grid.columns, grid.options, window_for(wide))
   if grid.layout(narrow) returns before {

@@ -33,7 +33,7 @@ proof fn add_own_width(columns: [ColumnState], index: Int, own: Int) {
 
 // If a column stays, so does every more important one. Any of those that has room has the width
 // that it reserves.
-pub proof fn more_important_columns_stay(columns: [ColumnState], a: Int, b: Int, space: Space) {
+proof fn more_important_columns_stay(columns: [ColumnState], a: Int, b: Int, space: Space) {
   claim if is_ahead(columns, a, b) and stays(columns, b, space) {
     stays(columns, a, space)
       and if has_room(columns, a, space) { width_in(columns, a, space) == reserved(columns, a) }
@@ -43,6 +43,17 @@ pub proof fn more_important_columns_stay(columns: [ColumnState], a: Int, b: Int,
 
   those_behind_have_more_ahead(columns, a, b)
   those_behind_need_more(columns, a, b)
+}
+
+// A column only leaves once all the less important ones have.
+pub proof fn columns_leave_in_order(columns: [ColumnState], space: Space) {
+  claim every a in 0..columns.size {
+    every b in 0..columns.size {
+      if is_ahead(columns, a, b) and stays(columns, b, space) { stays(columns, a, space) }
+    }
+  } by {
+    more_important_columns_stay(columns, a, b, space)
+  }
 }
 
 proof fn those_behind_have_more_ahead(columns: [ColumnState], a: Int, b: Int) {
@@ -101,14 +112,14 @@ pub spec fn is_last_to_stay(columns: [ColumnState], last: Int, space: Space) -> 
 
 // Of the columns that stay, all but the least important have the width that they reserve, or less
 // if they're only kept.
-pub proof fn table_ends_with_the_last_to_stay(columns: [ColumnState], last: Int, space: Space) {
-  spec most = reserved_ahead(columns, last) + width_in(columns, last, space)
-  claim if is_last_to_stay(columns, last, space) {
-    total_width(columns, space) <= most
-      and if has_room(columns, last, space) { total_width(columns, space) == most }
-  }
-
-  if is_last_to_stay(columns, last, space) {
+pub proof fn table_ends_with_the_last_to_stay(columns: [ColumnState], space: Space) {
+  claim every last in 0..columns.size {
+    if is_last_to_stay(columns, last, space) {
+      most = reserved_ahead(columns, last) + width_in(columns, last, space)
+      total_width(columns, space) <= most
+        and if has_room(columns, last, space) { total_width(columns, space) == most }
+    }
+  } by {
     // Those ahead of it stay, and those behind it have left.
     prove every other in 0..columns.size {
       shown = shown_width(columns, other, space)
@@ -173,7 +184,7 @@ pub proof fn only_a_full_table_is_squeezed(columns: [ColumnState], index: Int, s
       more_important_columns_stay(columns, index, other, space)
     }
 
-    table_ends_with_the_last_to_stay(columns, index, space)
+    table_ends_with_the_last_to_stay(columns, space)
   }
 }
 
