@@ -145,6 +145,8 @@ fn settle_tie(leeways: [Leeway], order: [Int], level: Level, target: Int) -> Lis
     invariant every j in rank..order.size { widths[order[j]] == leeways[order[j]].width_at(level) }
     invariant spare <= 0
       or every i in 0..rank { widths[order[i]] == leeways[order[i]].width_at(level + 1) }
+
+    // So none has been raised ahead of an earlier one.
     invariant every j, b in order {
       every i in 0..j {
         widths[b] == leeways[b].width_at(level)

@@ -23,6 +23,8 @@ pub fn header_rows(placed: [Placed], columns: [ColumnState]) -> List<List<Span>>
   var rows = List<List<Span>>()
   for position, current in placed {
     invariant every at in 0..position { groups_at(placed, columns, at).size <= rows.size }
+
+    // Each row has the spans of the columns so far.
     invariant every depth, row in rows {
       row.size > 0 and spans_cover(row, depth, placed, columns, position)
     }
@@ -43,6 +45,7 @@ pub fn header_rows(placed: [Placed], columns: [ColumnState]) -> List<List<Span>>
     spec before = rows
     rows.grow_to(groups.size, [])
     for depth, label in groups {
+      // The rows above `depth` have taken in this column, and the rest haven't yet.
       invariant rows.size == max(before.size, groups.size)
       invariant every level in 0..depth {
         rows[level].size > 0 and spans_cover(rows[level], level, placed, columns, position + 1)

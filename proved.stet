@@ -24,7 +24,6 @@ pub proof fn narrowing_never_brings_a_column_back(grid: Grid, wide: Int, narrow:
     }
   }
 
-  datagrid.a_wider_window_leaves_no_less(grid, narrow, wide)
   datagrid.hidden_columns_stay_hidden(grid, wide, narrow)
 }
 

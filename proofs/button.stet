@@ -17,8 +17,6 @@ pub proof fn all_stay_unless_it_is_needed(columns: [ColumnState], options: Optio
   claim is_needed(columns, options, window) != every index in 0..columns.size {
     fitting.stays(columns, index, space_in(columns, options, window))
   }
-
-  fitting.keeping_needs_a_button(columns, without_button(options, window))
 }
 
 // To tell whether a column stays, there's no need to know whether there's a button: if there's

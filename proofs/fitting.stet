@@ -79,7 +79,6 @@ pub proof fn some_column_stays(columns: [ColumnState], space: Space) {
   if columns.size > 0 {
     first = most_important(columns, columns.size)
     prove reserved_ahead(columns, first) == 0
-    prove has_room(columns, first, space)
   }
 }
 
@@ -130,6 +129,7 @@ pub proof fn table_ends_with_the_last_to_stay(columns: [ColumnState], space: Spa
       more_important_columns_stay(columns, other, last, space)
     }
 
+    // So the table is those ahead of it, and its own width.
     add_own_width(columns, last, width_in(columns, last, space))
   }
 }
@@ -178,12 +178,6 @@ pub proof fn only_a_full_table_is_squeezed(columns: [ColumnState], index: Int, s
   if is_squeezed and not has_room(columns, index, space) {
     no_room_means_overflow(columns, index, space)
   } else if is_squeezed {
-    prove every other in 0..columns.size {
-      if is_ahead(columns, index, other) { not stays(columns, other, space) }
-    } by {
-      more_important_columns_stay(columns, index, other, space)
-    }
-
     table_ends_with_the_last_to_stay(columns, space)
   }
 }

@@ -94,6 +94,7 @@ pub proof fn keeping_needs_a_button(columns: [ColumnState], space: Space) {
   claim every index in 0..columns.size {
     stays(columns, index, space) == has_room(columns, index, space)
   } by {
+    // The room that keeps it is then the room that it has.
     keeping_needs_room_to_stay(columns, index)
   }
 }
