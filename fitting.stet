@@ -5,10 +5,10 @@
 // give way only reserves its minimum, and flexing.stet shares out the room that's left.
 //
 // A column with no room goes to the detail row, unless it's *kept*: all the columns would fit
-// without the button, if it and the less important ones were at their minimums. Otherwise a change
-// to its own width could push another out and bring in the button, which would then push it out
-// too. A column that's only kept is as narrow as it may be. The table scrolls to make up the
-// difference, so no more important column is squeezed for it.
+// without the button, if it and the less important ones were at their minimums. That stops a change
+// to its own width from hiding it, by pushing another out and so bringing in the button. A column
+// that's only kept is as narrow as it may be. The table scrolls to make up the difference, and no
+// more important column is squeezed for it.
 
 part proofs/fitting, proofs/keeping
 
@@ -127,7 +127,7 @@ spec fn is_ahead_of_kept(columns: [ColumnState], index: Int, space: Space) -> Bo
 }
 
 // The width that a column is sure of if it stays. One that can be squeezed gets no more than the
-// others left it.
+// others left it, unless it's ahead of one that's kept.
 pub spec fn width_in(columns: [ColumnState], index: Int, space: Space) -> Int {
   state = columns.get(index) else return 0
   if state.declared.always_shown or state.manual_width is not none { return state.wanted_width() }

@@ -34,18 +34,19 @@ pub spec fn respects_limits_and_manual_widths(layout: Layout, columns: [ColumnSt
 
 pub spec fn pins_leave_the_minimum(layout: Layout, options: Options) -> Bool {
   minimum = min(least_scrolling(options), layout.viewport)
-  layout.viewport - pinned_width(layout) >= minimum
-    and layout.scrolling_width() == layout.viewport - pinned_width(layout)
+  pinned = pinning.pinned_total(layout.table)
+  layout.viewport - pinned >= minimum
+    and layout.scrolling_width() == layout.viewport - pinned
     // Less than that is between them only if the whole table fits, so nothing has to scroll.
-    and (layout.width - pinned_width(layout) >= minimum or layout.width <= layout.viewport)
+    and (layout.width - pinned >= minimum or layout.width <= layout.viewport)
 }
 
 // The scrolling columns are drawn over at least the minimum, unless they're narrower all together.
 pub spec fn pins_leave_it_on_screen(view: View, layout: Layout, options: Options) -> Bool {
   minimum = min(least_scrolling(options), layout.viewport)
+  pinned = pinning.pinned_total(layout.table)
   layout.viewport - drawn_width(view.columns, pinned: true) >= minimum
-    and drawn_width(view.columns, pinned: false)
-      >= min(minimum, layout.width - pinned_width(layout))
+    and drawn_width(view.columns, pinned: false) >= min(minimum, layout.width - pinned)
 }
 
 pub spec fn button_has_its_width(layout: Layout, options: Options, window: Width) -> Bool {
@@ -174,10 +175,6 @@ pub spec fn pins_as_asked(layout: Layout, columns: [ColumnState], options: Optio
 }
 
 spec fn least_scrolling(options: Options) -> Int { max(options.min_scrolling_width, 1) }
-
-spec fn pinned_width(layout: Layout) -> Int {
-  layout.table.sum(placed => if placed.pin is none { 0 } else { placed.width })
-}
 
 spec fn is_least_important(placed: Placed, layout: Layout, columns: [ColumnState]) -> Bool {
   not layout.table.any(other => is_ahead(columns, placed.index, other.index))
